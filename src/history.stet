@@ -1,0 +1,37 @@
+// The public record of a video site: what's online, and how it was shown and clicked. This is all
+// that a ranker is given, so nothing about appeal or tastes belongs here.
+
+// Videos are numbered from 0, in the order of their upload.
+pub type VideoId = Size
+
+pub type Tally {
+  pub readonly uploaded_on: Size,
+  pub readonly impressions: Size = 0,
+  pub readonly clicks: Size = 0,
+  // The impressions again, but one in the nth slot counts as 1/n. That's the rankers' own rule of
+  // thumb for position bias. They aren't told how far down viewers really look.
+  pub readonly looks: F64 = 0.0,
+}
+  claim @clicks <= @impressions
+
+pub type History { pub readonly today: Size = 0, pub readonly videos: List<Tally> = [] }
+  claim every video in @videos { video.uploaded_on <= @today }
+
+pub fn History.new() -> History { History {} }
+
+pub fn History.start_next_day(edit self) { @today += 1 }
+
+// Puts the next video online.
+pub fn History.upload(edit self) { @videos.push(Tally { uploaded_on: @today }) }
+
+// Records one impression. Slot 0 is the top of a list.
+pub fn History.record(edit self, video: VideoId, slot: Size, is_clicked: Bool) {
+  require video < @videos.size
+  claim @videos[video].impressions == (old @videos)[video].impressions + 1
+  claim @videos[video].clicks == (old @videos)[video].clicks + Int(is_clicked)
+
+  edit tally = @videos[video]
+  tally.impressions += 1
+  tally.looks += 1.0 / F64(slot + 1)
+  if is_clicked { tally.clicks += 1 }
+}

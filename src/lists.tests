@@ -1,0 +1,12 @@
+expect top([0.2, 0.9, 0.5], 2) == [1, 2]
+expect top([1.0, 1.0, 1.0], 2) == [0, 1]
+expect top([0.2, 0.9], 5) == [1, 0]
+expect top([], 3) == []
+
+type Small = Int where 0 <= it <= 6
+
+test "the top matches a stable sort" (scores: List<Small>, size: Small) {
+  videos = List.filled_by(scores.size, video => video).sorted_by(video => -scores[video])
+  expect top(scores.map(score => F64(score)), size).map(video => Int(video))
+    == videos.first_items(size)
+}

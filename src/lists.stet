@@ -23,3 +23,24 @@ pub fn top(scores: [F64], size: Size) -> List<VideoId> {
 
   best
 }
+
+// Gives the last slots of a ranked list to `picks`. A pick that's already in the list moves there,
+// and the lowest of the other videos drop out to make room.
+pub fn end_with(ranked: [VideoId], picks: [VideoId]) -> List<VideoId> {
+  require picks.size <= ranked.size
+  claim result.size == ranked.size
+  claim result[ranked.size - picks.size..] == picks
+  claim every video in result { ranked.has(video) or picks.has(video) }
+  claim if ranked.all_distinct(video => video) and picks.all_distinct(video => video) {
+    result.all_distinct(video => video)
+  }
+
+  var list = copy ranked
+  for pick in picks {
+    if list.find(pick) is some(slot) { _ = list.remove(slot) }
+  }
+
+  list.truncate(ranked.size - picks.size)
+  list.extend(picks)
+  list
+}

@@ -1,42 +1,67 @@
 // The rankers. They're given a History and random numbers, and nothing else.
 import random { Rng }
 import ./belief { Belief }
-import ./history { History, VideoId }
+import ./history { History, Tally, VideoId }
 import ./lists
 
 pub type Policy =
   | popularity  // the most clicks so far
-  | thompson    // the best click rates, drawn afresh for each visit from what's plausible
+  | thompson  // the best click rates, drawn afresh for each visit from what's plausible
+  | reserved(slots: Size)  // the best click rates, and then this many newcomers
+
+pub data Rules { list_size: Size, newcomer_days: Size }
 
 // Makes one day's lists, from the history as it stood that morning.
 pub type Ranker {
   pub readonly policy: Policy,
+  pub readonly rules: Rules,
   pub readonly history: History,
-  pub readonly list_size: Size,
   beliefs: List<Belief>,
   chart: List<VideoId>,  // the best videos, with no exploration
+  newcomers: List<VideoId>,
 }
   claim @beliefs.size == @history.videos.size
   claim lists.is_valid(@chart, @history.videos.size)
-  claim @chart.size == min(@list_size, @history.videos.size)
+  claim @chart.size == min(@rules.list_size, @history.videos.size)
+  claim lists.is_valid(@newcomers, @history.videos.size)
+  claim @newcomers.size == @history.videos.count(tally => is_eligible(tally, @history, @rules))
+  claim every video in @newcomers { is_eligible(@history.videos[video], @history, @rules) }
 
-pub fn Ranker.new(policy: Policy, history: History, list_size: Size) -> Ranker {
+spec fn is_eligible(tally: Tally, history: History, rules: Rules) -> Bool {
+  tally.uploaded_on <= history.today < tally.uploaded_on + rules.newcomer_days
+}
+
+pub fn Ranker.new(policy: Policy, rules: Rules, history: History) -> Ranker {
   beliefs = history.videos.map(tally => Belief.new(tally))
   scores = match policy {
     :popularity => history.videos.map(tally => F64(tally.clicks))
-    :thompson => beliefs.map(belief => belief.mean())
+    :thompson | :reserved(_) => beliefs.map(belief => belief.mean())
   }
 
-  Ranker { policy, history, list_size, beliefs, chart: lists.top(scores, list_size) }
+  var newcomers = List<VideoId>()
+  for video, tally in history.videos {
+    if history.today - tally.uploaded_on < rules.newcomer_days { newcomers.push(video) }
+  }
+
+  Ranker { policy, rules, history, beliefs, chart: lists.top(scores, rules.list_size), newcomers }
 }
 
 // Returns the list for one visit.
 pub fn Ranker.list(self, edit rng: Rng) -> List<VideoId> {
   claim lists.is_valid(result, @history.videos.size)
-  claim result.size == min(@list_size, @history.videos.size)
+  claim result.size == min(@rules.list_size, @history.videos.size)
+
+  // The last slots all go to newcomers, as far as there are newcomers to fill them.
+  claim if @policy is :reserved(slots) {
+    eligible = @history.videos.count(tally => is_eligible(tally, @history, @rules))
+    every slot in result.size - min(min(slots, result.size), eligible)..result.size {
+      is_eligible(@history.videos[result[slot]], @history, @rules)
+    }
+  }
 
   match @policy {
     :popularity => @chart
-    :thompson => lists.top(@beliefs.map(belief => belief.draw(edit rng)), @list_size)
+    :thompson => lists.top(@beliefs.map(belief => belief.draw(edit rng)), @rules.list_size)
+    :reserved(slots) => lists.end_with(@chart, rng.sample(@newcomers, min(slots, @chart.size)))
   }
 }

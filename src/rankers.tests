@@ -1,5 +1,7 @@
 import random
 
+fn rules(list_size: Size) -> Rules { Rules { list_size, newcomer_days: 2 } }
+
 // Adds a video that was shown in the top slot this many times, with this many clicks.
 fn add_video(edit history: History, impressions: Size, clicks: Size) {
   video = history.videos.size
@@ -13,7 +15,7 @@ test "popularity ranks by clicks, however many impressions they took" {
   add_video(edit history, 100, 6)
   add_video(edit history, 0, 0)
   add_video(edit history, 9, 0)
-  expect Ranker.new(:popularity, history, 3).list(edit rng) == [1, 0, 2]
+  expect Ranker.new(:popularity, rules(3), history).list(edit rng) == [1, 0, 2]
 }
 
 test "Thompson sampling tries an unknown video, but not one that's known to be poor" {
@@ -21,10 +23,46 @@ test "Thompson sampling tries an unknown video, but not one that's known to be p
   add_video(edit history, 2000, 400)
   add_video(edit history, 2000, 20)
   add_video(edit history, 0, 0)
-  ranker = Ranker.new(:thompson, history, 1)
+  ranker = Ranker.new(:thompson, rules(1), history)
   firsts = List.filled_by(2000, _ => ranker.list(edit rng)[0])
   expect not firsts.has(1)
 
   // The unknown video's draw beats a rate of 0.2 with a chance of e^-2, which is 271 in 2,000.
   expect 220 < firsts.count(video => video == 2) < 320
+}
+
+// Videos 0 to 3 have just stopped being newcomers, and the later ones have better click rates.
+// The others are on their last day as newcomers.
+fn history_with(newcomers: Size) -> History {
+  var history = History.new()
+  for video in 0..4 { add_video(edit history, 200 - 40 * video, 50 - video) }
+  history.start_next_day()
+  for _ in 0..newcomers { history.upload() }
+  history.start_next_day()
+  history
+}
+
+test "reserved slots are shared evenly by newcomers, below the best click rates" {
+  var rng = random.new(1)
+  ranker = Ranker.new(:reserved(2), rules(4), history_with(5))
+  shown = List.filled_by(2000, _ => ranker.list(edit rng))
+  expect shown.all(list => list[..2] == [3, 2] and list[2] >= 4 and list[3] >= 4)
+  for newcomer in 4..9 {
+    for slot in 2..4 {
+      expect 330 < shown.count(list => list[slot] == newcomer) < 470
+    }
+  }
+}
+
+test "with too few newcomers, the spare slots go back to the ranking" {
+  var rng = random.new(1)
+  expect Ranker.new(:reserved(3), rules(4), history_with(1)).list(edit rng) == [3, 2, 1, 4]
+  expect Ranker.new(:reserved(3), rules(4), history_with(0)).list(edit rng) == [3, 2, 1, 0]
+}
+
+test "a newcomer that leads the ranking isn't shown twice" {
+  var history = history_with(0), rng = random.new(1)
+  add_video(edit history, 100, 90)
+  expect Ranker.new(:reserved(0), rules(3), history).list(edit rng) == [4, 3, 2]
+  expect Ranker.new(:reserved(1), rules(3), history).list(edit rng) == [3, 2, 4]
 }

@@ -1,0 +1,42 @@
+// The hidden truth of one seeded world: its viewers, and every video that will be uploaded.
+import random { Rng }
+import ./viewers { Taste, Topic, topic_count }
+
+pub data Shape {
+  viewers: Size,
+  catalog: Size,  // the videos that are online on day 0
+  uploads: Size,  // the videos that are added on each later day
+  days: Size,     // the days after day 0
+}
+
+pub data Video { appeal: F64, topic: Topic, uploaded_on: Size }
+
+pub data World {
+  shape: Shape,
+  tastes: List<Taste>,  // as they are before anyone has watched anything
+  videos: List<Video>,  // in the order of their upload
+  // These seed the draws of each run in this world, so that every ranker meets the same luck.
+  click_seed: u64,
+  ranker_seed: u64,
+}
+
+// Returns one of a seed's worlds. Its first days are the same however many more there are.
+pub fn invent(shape: Shape, seed: Int, number: Int) -> World {
+  var seeds = random.stream(seed, number)
+  var taste_rng = random.new(seeds.next()), video_rng = random.new(seeds.next())
+  tastes = List.filled_by(shape.viewers, _ => Taste.invent(edit taste_rng))
+  var videos = List.filled_by(shape.catalog, _ => Video.invent(0, edit video_rng))
+  for day in 1..=shape.days {
+    for _ in 0..shape.uploads { videos.push(Video.invent(day, edit video_rng)) }
+  }
+
+  World { shape, tastes, videos, click_seed: seeds.next(), ranker_seed: seeds.next() }
+}
+
+// Appeal is from 0 to 1. Half of all videos are below 0.16, and one in a hundred is above 0.68.
+fn Video.invent(day: Size, edit rng: Rng) -> Video {
+  Video { appeal: 1.0 - rng.float().pow(0.25), topic: rng.below(topic_count), uploaded_on: day }
+}
+
+// The chance that a viewer clicks on a video, if they look at it.
+pub fn Video.interest(self, taste: Taste) -> F64 { @appeal * taste.liking(@topic) }

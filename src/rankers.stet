@@ -5,6 +5,7 @@ import ./history { History, Tally, VideoId }
 import ./lists
 
 pub type Policy =
+  | random  // any videos, in any order
   | popularity  // the most clicks so far
   | thompson  // the best click rates, drawn afresh for each visit from what's plausible
   | reserved(slots: Size)  // the best click rates, and then this many newcomers
@@ -35,7 +36,7 @@ pub fn Ranker.new(policy: Policy, rules: Rules, history: History) -> Ranker {
   beliefs = history.videos.map(tally => Belief.new(tally))
   scores = match policy {
     :popularity => history.videos.map(tally => F64(tally.clicks))
-    :thompson | :reserved(_) => beliefs.map(belief => belief.mean())
+    :random | :thompson | :reserved(_) => beliefs.map(belief => belief.mean())
   }
 
   var newcomers = List<VideoId>()
@@ -60,6 +61,7 @@ pub fn Ranker.list(self, edit rng: Rng) -> List<VideoId> {
   }
 
   match @policy {
+    :random => lists.top(@beliefs.map(_ => rng.float()), @rules.list_size)
     :popularity => @chart
     :thompson => lists.top(@beliefs.map(belief => belief.draw(edit rng)), @rules.list_size)
     :reserved(slots) => lists.end_with(@chart, rng.sample(@newcomers, min(slots, @chart.size)))

@@ -1,0 +1,94 @@
+// The feedback loop: lists lead to clicks, and clicks change both the next lists and the viewers.
+import random { Rng }
+import ./history { History, VideoId }
+import ./lists
+import ./rankers { Policy, Ranker, Rules }
+import ./viewers { Fraction, Taste }
+import ./worlds { World }
+
+pub data Behavior { position_bias: F64, drift: Fraction }
+
+// One ranker's run in one world.
+pub type Run {
+  pub readonly world: World,
+  pub readonly rules: Rules,
+  pub readonly history: History,
+  pub readonly tastes: List<Taste>,
+  // For each day, the viewers' mean interest in the videos that they looked at.
+  pub readonly satisfaction: List<F64> = [],
+  attention: List<F64>,  // by slot
+  drift: Fraction,
+  click_rng: Rng,
+  ranker_rng: Rng,
+}
+  // The history only has videos whose day has come.
+  claim @history.videos.size <= @world.videos.size
+  claim every video in 0..@history.videos.size {
+    @world.videos[video].uploaded_on <= @history.today
+  }
+
+// Plays every day of a world. Day 0 is the launch, when there's nothing to rank by. Its lists are
+// random, and the same whatever the policy.
+pub fn run(world: World, policy: Policy, rules: Rules, behavior: Behavior) -> Run {
+  var state = Run {
+    world,
+    rules,
+    history: History.new(),
+    tastes: world.tastes,
+    attention: List.filled_by(
+      rules.list_size,
+      slot => viewers.attention(slot, behavior.position_bias),
+    ),
+    drift: behavior.drift,
+    click_rng: random.new(world.click_seed),
+    ranker_rng: random.new(world.ranker_seed),
+  }
+
+  state.play_day(:random)
+  for _ in 0..world.shape.days {
+    state.history.start_next_day()
+    state.play_day(policy)
+  }
+
+  state
+}
+
+// Uploads today's videos, and gives each viewer one list.
+fn Run.play_day(edit self, policy: Policy) {
+  while @world.videos.get(@history.videos.size) is some(next)
+      and next.uploaded_on <= @history.today {
+    @history.upload()
+  }
+
+  ranker = Ranker.new(policy, @rules, @history)
+  var total = 0.0
+  for viewer in 0..@tastes.size {
+    list = ranker.list(edit @ranker_rng)
+    total += @show(viewer, list)
+  }
+
+  @satisfaction.push(total / F64(@tastes.size))
+}
+
+// Shows a viewer a list, records what they click, and returns how satisfied they are with it.
+fn Run.show(edit self, viewer: Size, list: [VideoId]) -> F64 {
+  // Every list passes through here, whichever ranker made it.
+  proved require lists.is_valid(list, @history.videos.size)
+  proved require every video in list { @world.videos[video].uploaded_on <= @history.today }
+  claim @history.videos.size == (old @history).videos.size
+  claim @history.today == (old @history).today
+
+  var expected_clicks = 0.0
+  for slot, id in list {
+    video = @world.videos[id]
+    chance = @attention[slot] * video.interest(@tastes[viewer])
+    expected_clicks += chance
+
+    // There's exactly one draw for each slot, which keeps the rankers' luck in step.
+    is_clicked = @click_rng.float() < chance
+    @history.record(id, slot, is_clicked)
+    if is_clicked { @tastes[viewer].watch(video.topic, @drift) }
+  }
+
+  expected_clicks / @attention[..list.size].sum()
+}

@@ -9,6 +9,9 @@ pub data Shape {
   days: Size,     // the days after day 0
 }
 
+// The first day of the last quarter of the days. By then, a ranker has had time to settle.
+pub fn Shape.final_quarter(self) -> Size { @days + 1 - @days.ceil_div(4) }
+
 pub data Video { appeal: F64, topic: Topic, uploaded_on: Size }
 
 pub data World {

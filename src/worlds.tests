@@ -1,5 +1,8 @@
 const small = Shape { viewers: 3, catalog: 2, uploads: 2, days: 2 }
 
+expect Shape { ..small, days: 120 }.final_quarter() == 91
+expect Shape { ..small, days: 1 }.final_quarter() == 1
+
 test "the catalog is there on day 0, and uploads follow each day" {
   world = invent(small, 1, 1)
   expect world.tastes.size == 3

@@ -1,0 +1,39 @@
+// These tests run the real main on a simulated machine.
+import server/scenarios { CommandResult, run_command }
+
+fn with_tool(scene: fn()) { scenarios.run(main, autostart: false, scene) }
+
+const small = "--worlds 2 --days 8 --viewers 20 --catalog 12 --list-size 4"
+
+test "the same options give the same report, and another seed gives other figures" with scenarios {
+  with_tool(() => {
+    first = run_command(small)
+    expect first.exit_code == 0 and first.stderr == ""
+    expect first.stdout.contains("2 worlds from seed 1, 8 days, 20 viewers, lists of 4\n")
+    expect run_command(small) == first
+    expect run_command("{small} --seed 2").stdout.replace("seed 2", "seed 1") != first.stdout
+  })
+}
+
+test "a fifth of the list is reserved, unless --slots is given" with scenarios {
+  with_tool(() => {
+    expect run_command(small).stdout.contains("  1 reserved slot  ")
+    expect run_command("{small} --slots 4").stdout.contains("  4 reserved slots  ")
+  })
+}
+
+fn refusal(message: Str) -> CommandResult {
+  CommandResult { exit_code: 2, stderr: "feedback-sandbox: {message} (see --help)\n" }
+}
+
+test "options that make no sense are refused" with scenarios {
+  with_tool(() => {
+    expect run_command("--days 0") == refusal("--days must be 1 to 1000000000")
+    expect run_command("--uploads -1") == refusal("--uploads must be 0 to 1000000000")
+    expect run_command("--drift 1.5") == refusal("--drift: has to be from 0 to 1")
+    expect run_command("--position-bias -1") == refusal("--position-bias: can't be negative")
+    expect run_command("--slots 11") == refusal("--slots is above --list-size")
+    expect run_command("--catalog 9")
+      == refusal("--list-size is above --catalog, so a list can't be filled")
+  })
+}

@@ -1,0 +1,15 @@
+import ./rankers { Rules }
+import ./simulation { Behavior }
+import ./worlds { Shape }
+
+const rules = Rules { list_size: 2, newcomer_days: 2 }
+const steady = Behavior { position_bias: 1.0, drift: 0.0 }
+
+test "satisfaction leaves out the launch, and the final quarter of 8 days is days 7 and 8" {
+  world = worlds.invent(Shape { viewers: 20, catalog: 9, uploads: 1, days: 8 }, 1, 1)
+  run = simulation.run(world, :thompson, rules, steady)
+  daily = run.satisfaction
+  expect of(run).satisfaction == daily[1..=8].sum() / 8.0
+  expect of(run).final_satisfaction == (daily[7] + daily[8]) / 2.0
+  expect of(run).taste_shift == 0.0
+}

@@ -7,9 +7,14 @@ pub data Measures {
   satisfaction: F64?,        // over all the ranked days
   final_satisfaction: F64?,  // over the final quarter
   taste_shift: F64?,
+  top_share: F64?,    // of all clicks, for the most clicked videos that would fill one list
+  gini: F64?,         // of clicks
+  never_shown: F64?,  // as a share of all videos
 }
 
 pub fn of(run: Run) -> Measures {
+  tallies = run.history.videos
+  clicks = tallies.map(tally => tally.clicks)
   Measures {
     satisfaction: stats.mean(run.satisfaction[1..]),
     final_satisfaction: stats.mean(run.satisfaction[run.world.shape.final_quarter()..]),
@@ -19,5 +24,8 @@ pub fn of(run: Run) -> Measures {
         viewer => run.tastes[viewer].shift_from(run.world.tastes[viewer]),
       )
     ),
+    top_share: stats.top_share(clicks, run.rules.list_size),
+    gini: stats.gini(clicks),
+    never_shown: stats.share(tallies.count(tally => tally.impressions == 0), tallies.size),
   }
 }

@@ -5,7 +5,9 @@ import ./rankers { Policy }
 import ./stats
 import ./study { Plan, Study, Trial }
 
-pub fn text(study: Study) -> Text { [introduction(study.plan), satisfaction(study)].join("\n") }
+pub fn text(study: Study) -> Text {
+  [introduction(study.plan), satisfaction(study), concentration(study)].join("\n")
+}
 
 fn introduction(plan: Plan) -> Text {
   shape = plan.shape
@@ -36,6 +38,22 @@ fn satisfaction(study: Study) -> Text {
   section("VIEWER SATISFACTION", notes, rows)
 }
 
+fn concentration(study: Study) -> Text {
+  notes = "Gini is 0 if all videos get the same clicks, and near 1 if one gets them all."
+  top = "Top {study.plan.rules.list_size}'s share of clicks"
+  var rows: Rows = [["Ranker", top, "Gini", "Videos never shown"]]
+  for trial in study.compared {
+    rows.push([
+      name(trial.policy),
+      cell(trial, :percent, world => world.top_share),
+      cell(trial, :ratio, world => world.gini),
+      cell(trial, :percent, world => world.never_shown),
+    ])
+  }
+
+  section("CONCENTRATION OF ATTENTION", notes, rows)
+}
+
 // The headings, and then the cells of each row.
 type Rows = List<List<Text>>
 
@@ -51,6 +69,7 @@ fn columns(rows: Rows) -> Text {
 table Unit | scale: F64 | places: Size | suffix: Str {
   score    | 100.0      | 1            | ""
   percent  | 100.0      | 0            | "%"
+  ratio    | 1.0        | 3            | ""
 }
 
 fn Unit.format(self, value: F64) -> Text { (value * @scale).to_fixed(@places) }

@@ -11,3 +11,24 @@ pub fn standard_error(values: [F64]) -> F64? {
   variance = values.sum(value => (value - center).powi(2)) / F64(values.size - 1)
   (variance / F64(values.size)).sqrt()
 }
+
+pub fn share(part: Int, whole: Int) -> F64? {
+  if whole == 0 { none } else { F64(part) / F64(whole) }
+}
+
+// The share of the total that the `count` largest amounts hold.
+pub fn top_share(amounts: [Size], count: Size) -> F64? {
+  share(total(amounts.sorted().last_items(count)), total(amounts))
+}
+
+// The Gini coefficient: 0 if all the amounts are equal, and near 1 if one of many has everything.
+pub fn gini(amounts: [Size]) -> F64? {
+  if total(amounts) == 0 { return none }
+
+  // In rising order, an amount adds to its gap with each one before it, and takes from the others.
+  var gaps = 0.0
+  for rank, amount in amounts.sorted() { gaps += F64(2 * rank + 1 - amounts.size) * F64(amount) }
+  gaps / (F64(amounts.size) * F64(total(amounts)))
+}
+
+fn total(amounts: [Size]) -> Int { amounts.sum(amount => Int(amount)) }

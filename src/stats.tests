@@ -4,3 +4,23 @@ expect mean([]) is none
 expect standard_error([1.0, 3.0]) == 1.0
 expect standard_error([5.0, 5.0, 5.0]) == 0.0
 expect standard_error([1.0]) is none
+
+expect top_share([1, 5, 0, 2], 2) == 0.875
+expect top_share([1, 5], 9) == 1.0
+expect top_share([0, 0], 1) is none
+
+expect gini([3, 3, 3]) == 0.0
+expect gini([0, 8, 0, 0]) == 0.75
+expect gini([0, 0]) is none
+
+test "Gini is half the mean gap between two amounts, over the mean" (amounts: List<u8>) {
+  result = gini(amounts.map(amount => Size(amount)))
+  whole = amounts.sum(amount => Int(amount))
+  if whole == 0 {
+    expect result is none
+  } else {
+    gaps = amounts.sum(a => amounts.sum(b => (Int(a) - Int(b)).abs()))
+    expect result is some(found)
+      and (found - F64(gaps) / F64(2 * amounts.size * whole)).abs() < 1e-12
+  }
+}

@@ -1,4 +1,5 @@
 // What the report wants to know about one run. Unlike a ranker, this may look at hidden appeal.
+import ./discovery { Discovery }
 import ./simulation { Run }
 import ./stats
 
@@ -10,6 +11,7 @@ pub data Measures {
   top_share: F64?,    // of all clicks, for the most clicked videos that would fill one list
   gini: F64?,         // of clicks
   never_shown: F64?,  // as a share of all videos
+  discovery: Discovery,
 }
 
 pub fn of(run: Run) -> Measures {
@@ -27,5 +29,8 @@ pub fn of(run: Run) -> Measures {
     top_share: stats.top_share(clicks, run.rules.list_size),
     gini: stats.gini(clicks),
     never_shown: stats.share(tallies.count(tally => tally.impressions == 0), tallies.size),
+    discovery: discovery.of(run),
   }
 }
+
+pub fn Measures.missed_share(self) -> F64? { stats.share(@discovery.missed.size, @discovery.good) }

@@ -1,12 +1,17 @@
 // Words a study for the terminal.
 import unicode
+import ./discovery { Miss }
 import ./measures { Measures }
 import ./rankers { Policy }
 import ./stats
 import ./study { Plan, Study, Trial }
 
+const examples_per_ranker = 3
+
 pub fn text(study: Study) -> Text {
-  [introduction(study.plan), satisfaction(study), concentration(study)].join("\n")
+  [introduction(study.plan), satisfaction(study), concentration(study), undiscovered(study)].join(
+    "\n"
+  )
 }
 
 fn introduction(plan: Plan) -> Text {
@@ -52,6 +57,52 @@ fn concentration(study: Study) -> Text {
   }
 
   section("CONCENTRATION OF ATTENTION", notes, rows)
+}
+
+fn undiscovered(study: Study) -> Text {
+  plan = study.plan
+  notes = """
+    A good video was among the {plan.rules.list_size} most appealing online on the day of its upload.
+    It's discovered at {counted(discovery.clicks_to_be_discovered(plan.shape), "click")}. Uploads in the final quarter aren't judged.
+    """
+  var rows: Rows = [["Ranker", "Never discovered", "In all worlds"]]
+  var examples: Rows = [
+    ["Best ones missed", "World", "Video", "Appeal", "Day", "Impressions", "Clicks"],
+  ]
+  for trial in study.compared {
+    good = trial.worlds.sum(world => Int(world.discovery.good))
+    misses = misses_by_appeal(trial)
+    rows.push([
+      name(trial.policy),
+      cell(trial, :percent, world => world.missed_share()),
+      "{misses.size.with_commas()} of {good.with_commas()}",
+    ])
+
+    for (world, miss) in misses.first_items(examples_per_ranker) {
+      examples.push([
+        name(trial.policy),
+        "{world}",
+        "#{miss.video + 1}",
+        Unit.score.format(miss.appeal),
+        "{miss.tally.uploaded_on}",
+        miss.tally.impressions.with_commas(),
+        miss.tally.clicks.with_commas(),
+      ])
+    }
+  }
+
+  totals = section("GOOD VIDEOS NEVER DISCOVERED", notes, rows)
+  if examples.size == 1 { totals } else { "{totals}\n{columns(examples)}" }
+}
+
+// Returns each miss with the number of its world, the most appealing first.
+fn misses_by_appeal(trial: Trial) -> List<(Int, Miss)> {
+  var misses = List<(Int, Miss)>()
+  for index, world in trial.worlds {
+    for miss in world.discovery.missed { misses.push((index + 1, miss)) }
+  }
+
+  misses.sorted_by(((_, miss)) => -miss.appeal)
 }
 
 // The headings, and then the cells of each row.

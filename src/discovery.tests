@@ -1,0 +1,36 @@
+import ./fixtures { run_with }
+import ./rankers
+
+type Few = Int where 0 <= it <= 6
+
+test "a video is good if too few better ones were online to fill a list" (
+  seed: Int,
+  catalog: Few,
+  uploads: Few,
+  days: Few,
+  list_size: Few,
+) {
+  world = worlds.invent(Shape { viewers: 0, catalog, uploads, days }, seed, 1)
+  good = good_videos(world, list_size)
+  for id, video in world.videos {
+    better = world.videos.count(
+      other => other.uploaded_on <= video.uploaded_on and other.appeal > video.appeal
+    )
+    expect good.count(found => found == id) == Int(better < list_size)
+  }
+}
+
+// Video 2 is a hit, 3 is a dud, and 4 is a hit from the first day of the final quarter.
+const videos: List<(F64, Size)> = [(0.4, 0), (0.3, 0), (0.8, 1), (0.1, 1), (0.9, 7)]
+
+test "popularity misses a good upload, but a dud or a late one isn't counted" {
+  found = of(run_with(:popularity, 8, videos))
+  expect found.good == 3
+  expect found.missed.map(miss => (Int(miss.video), miss.appeal, Int(miss.tally.impressions)))
+    == [(2, 0.8, 0)]
+}
+
+test "exploration finds it" {
+  policy = each(rankers.Policy.thompson, rankers.Policy.reserved(1))
+  expect not of(run_with(policy, 8, videos)).missed.any(miss => miss.video == 2)
+}

@@ -19,6 +19,8 @@ pub type History { pub readonly today: Size = 0, pub readonly videos: List<Tally
 
 pub fn History.new() -> History { History {} }
 
+pub fn History.clicks(self) -> Int { @videos.sum(tally => Int(tally.clicks)) }
+
 pub fn History.start_next_day(edit self) { @today += 1 }
 
 // Puts the next video online.

@@ -1,5 +1,6 @@
 // What the report wants to know about one run. Unlike a ranker, this may look at hidden appeal.
 import ./discovery { Discovery }
+import ./luck { Contest }
 import ./simulation { Run }
 import ./stats
 
@@ -12,6 +13,7 @@ pub data Measures {
   gini: F64?,         // of clicks
   never_shown: F64?,  // as a share of all videos
   discovery: Discovery,
+  contest: Contest,
 }
 
 pub fn of(run: Run) -> Measures {
@@ -30,6 +32,7 @@ pub fn of(run: Run) -> Measures {
     gini: stats.gini(clicks),
     never_shown: stats.share(tallies.count(tally => tally.impressions == 0), tallies.size),
     discovery: discovery.of(run),
+    contest: luck.of(run),
   }
 }
 

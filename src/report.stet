@@ -9,9 +9,13 @@ import ./study { Plan, Study, Trial }
 const examples_per_ranker = 3
 
 pub fn text(study: Study) -> Text {
-  [introduction(study.plan), satisfaction(study), concentration(study), undiscovered(study)].join(
-    "\n"
-  )
+  [
+    introduction(study.plan),
+    satisfaction(study),
+    concentration(study),
+    undiscovered(study),
+    luck(study),
+  ].join("\n")
 }
 
 fn introduction(plan: Plan) -> Text {
@@ -103,6 +107,34 @@ fn misses_by_appeal(trial: Trial) -> List<(Int, Miss)> {
   }
 
   misses.sorted_by(((_, miss)) => -miss.appeal)
+}
+
+fn luck(study: Study) -> Text {
+  size = study.plan.rules.list_size
+  notes = """
+    Lucky videos were in the top {size} by clicks after the launch, but not by appeal.
+    Unlucky ones were in the top {size} by appeal, but not by clicks. There are as many
+    of each. These are their shares of the final quarter's clicks.
+    """
+  var rows: Rows = [["Ranker", "Lucky", "Unlucky", "Worlds where luck won"]]
+  for trial in study.compared {
+    rows.push([
+      name(trial.policy),
+      cell(
+        trial,
+        :percent,
+        world => stats.share(world.contest.lucky_clicks, world.contest.all_clicks),
+      ),
+      cell(
+        trial,
+        :percent,
+        world => stats.share(world.contest.unlucky_clicks, world.contest.all_clicks),
+      ),
+      "{trial.worlds.count(world => world.contest.luck_won())} of {trial.worlds.size}",
+    ])
+  }
+
+  section("DOES EARLY LUCK OUTWEIGH QUALITY?", notes, rows)
 }
 
 // The headings, and then the cells of each row.

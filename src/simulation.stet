@@ -13,6 +13,8 @@ pub type Run {
   pub readonly world: World,
   pub readonly rules: Rules,
   pub readonly history: History,
+  pub readonly after_launch: History = History.new(),
+  pub readonly before_final_quarter: History = History.new(),
   pub readonly tastes: List<Taste>,
   // For each day, the viewers' mean interest in the videos that they looked at.
   pub readonly satisfaction: List<F64> = [],
@@ -45,7 +47,9 @@ pub fn run(world: World, policy: Policy, rules: Rules, behavior: Behavior) -> Ru
   }
 
   state.play_day(:random)
-  for _ in 0..world.shape.days {
+  state.after_launch = state.history
+  for day in 1..=world.shape.days {
+    if day == world.shape.final_quarter() { state.before_final_quarter = state.history }
     state.history.start_next_day()
     state.play_day(policy)
   }

@@ -9,9 +9,10 @@ pub data Measures {
   satisfaction: F64?,        // over all the ranked days
   final_satisfaction: F64?,  // over the final quarter
   taste_shift: F64?,
-  top_share: F64?,    // of all clicks, for the most clicked videos that would fill one list
-  gini: F64?,         // of clicks
+  top_share: F64?,  // of all clicks, for the most clicked videos that would fill one list
+  gini: F64?,  // of clicks
   never_shown: F64?,  // as a share of all videos
+  newcomer_impressions: F64?,  // for the median upload
   discovery: Discovery,
   contest: Contest,
 }
@@ -31,6 +32,7 @@ pub fn of(run: Run) -> Measures {
     top_share: stats.top_share(clicks, run.rules.list_size),
     gini: stats.gini(clicks),
     never_shown: stats.share(tallies.count(tally => tally.impressions == 0), tallies.size),
+    newcomer_impressions: stats.median(run.newcomer_impressions.map(count => F64(count))),
     discovery: discovery.of(run),
     contest: luck.of(run),
   }

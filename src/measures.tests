@@ -21,3 +21,10 @@ test "under popularity, the launch's winners get every click, and uploads are ne
   expect measured.gini is some(gini) and 0.5 < gini < 0.65
   expect measured.never_shown == 0.25
 }
+
+test "an upload's trial is its impressions as a newcomer, once that's over" {
+  // The dud has the reserved slot to itself on days 3 and 4.
+  videos: List<(F64, Size)> = [(0.9, 0), (0.9, 0), (0.0, 3)]
+  expect of(run_with(:reserved(1), each(4, 8), videos)).newcomer_impressions == 800.0
+  expect of(run_with(:reserved(1), 3, videos)).newcomer_impressions is none
+}

@@ -4,7 +4,7 @@ import ./discovery { Miss }
 import ./measures { Measures }
 import ./rankers { Policy }
 import ./stats
-import ./study { Plan, Study, Trial }
+import ./study { Plan, Study, Trial, best }
 
 const examples_per_ranker = 3
 
@@ -15,6 +15,7 @@ pub fn text(study: Study) -> Text {
     concentration(study),
     undiscovered(study),
     luck(study),
+    exploration(study),
   ].join("\n")
 }
 
@@ -137,6 +138,39 @@ fn luck(study: Study) -> Text {
   section("DOES EARLY LUCK OUTWEIGH QUALITY?", notes, rows)
 }
 
+fn exploration(study: Study) -> Text {
+  notes = """
+    Trial is the median upload's impressions in its first {counted(study.plan.rules.newcomer_days, "day")}.
+    The slots that aren't reserved go to the best click rates.
+    """
+  var rows: Rows = [["Ranker", "Trial", "Satisfaction", "Final quarter", "Never discovered"]]
+  for trial in study.sweep + study.compared.filter(trial => trial.policy is :thompson) {
+    rows.push([
+      name(trial.policy),
+      cell(trial, :count, world => world.newcomer_impressions),
+      cell(trial, :score, world => world.satisfaction),
+      cell(trial, :score, world => world.final_satisfaction),
+      cell(trial, :percent, world => world.missed_share()),
+    ])
+  }
+
+  section("HOW MUCH EXPLORATION DO NEW VIDEOS NEED?", notes, rows) + "\n" + advice(study.sweep)
+}
+
+fn advice(sweep: [Trial]) -> Text {
+  leader =
+    best(sweep, world => world.satisfaction) else panic("a sweep has trials with ranked days")
+  var output =
+    "Apart from Thompson sampling, satisfaction was highest with {name(leader.policy)}.\n"
+  if stats.mean(leader.figures(world => world.newcomer_impressions)) is some(impressions) {
+    output.add(
+      "That gave the median upload a trial of {Unit.count.format(impressions)} impressions.\n"
+    )
+  }
+
+  output
+}
+
 // The headings, and then the cells of each row.
 type Rows = List<List<Text>>
 
@@ -153,13 +187,14 @@ table Unit | scale: F64 | places: Size | suffix: Str {
   score    | 100.0      | 1            | ""
   percent  | 100.0      | 0            | "%"
   ratio    | 1.0        | 3            | ""
+  count    | 1.0        | 0            | ""
 }
 
 fn Unit.format(self, value: F64) -> Text { (value * @scale).to_fixed(@places) }
 
 // Sums up a figure over the worlds that define it.
 fn cell(trial: Trial, unit: Unit, figure: fn(Measures) -> F64?) -> Text {
-  summary(trial.worlds.filter_map(figure), unit)
+  summary(trial.figures(figure), unit)
 }
 
 fn summary(values: [F64], unit: Unit) -> Text {

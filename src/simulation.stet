@@ -18,6 +18,8 @@ pub type Run {
   pub readonly tastes: List<Taste>,
   // For each day, the viewers' mean interest in the videos that they looked at.
   pub readonly satisfaction: List<F64> = [],
+  // The impressions that each upload had when it stopped being a newcomer.
+  pub readonly newcomer_impressions: List<Size> = [],
   attention: List<F64>,  // by slot
   drift: Fraction,
   click_rng: Rng,
@@ -72,6 +74,12 @@ fn Run.play_day(edit self, policy: Policy) {
   }
 
   @satisfaction.push(total / F64(@tastes.size))
+  for tally in @history.videos {
+    days_online = @history.today - tally.uploaded_on + 1
+    if tally.uploaded_on > 0 and days_online == @rules.newcomer_days {
+      @newcomer_impressions.push(tally.impressions)
+    }
+  }
 }
 
 // Shows a viewer a list, records what they click, and returns how satisfied they are with it.

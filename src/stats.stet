@@ -4,6 +4,12 @@ pub fn mean(values: [F64]) -> F64? {
   if values.is_empty() { none } else { values.sum() / F64(values.size) }
 }
 
+pub fn median(values: [F64]) -> F64? {
+  if values.is_empty() { return none }
+  rising = values.sorted_by(value => value)
+  (rising[(rising.size - 1) / 2] + rising[rising.size / 2]) / 2.0
+}
+
 // The standard error of the mean, which takes at least two values.
 pub fn standard_error(values: [F64]) -> F64? {
   if values.size < 2 { return none }

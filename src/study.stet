@@ -3,6 +3,7 @@ import parallel
 import ./measures { Measures }
 import ./rankers { Policy, Rules }
 import ./simulation { Behavior }
+import ./stats
 import ./worlds { Shape }
 
 pub data Plan {
@@ -17,11 +18,43 @@ pub data Plan {
 // One ranker's measures in each world.
 pub data Trial { policy: Policy, worlds: List<Measures> }
 
-pub data Study { plan: Plan, compared: List<Trial> }
+// Returns a figure from each world that defines it.
+pub fn Trial.figures(self, figure: fn(Measures) -> F64?) -> List<F64> { @worlds.filter_map(figure) }
+
+pub data Study {
+  plan: Plan,
+  compared: List<Trial>,  // popularity, Thompson sampling and the plan's reserved slots
+  sweep: List<Trial>,     // from no reserved slots to all of them
+}
 
 pub fn run(plan: Plan) -> Study {
-  compared = [Policy.popularity, Policy.thompson, Policy.reserved(plan.slots)]
-  Study { plan, compared: parallel.map(compared, policy => run_trial(plan, policy)) }
+  var compared =
+    parallel.map([Policy.popularity, Policy.thompson], policy => run_trial(plan, policy))
+  sweep = parallel.map(
+    slots_to_try(plan.rules.list_size, plan.slots),
+    slots => run_trial(plan, :reserved(slots)),
+  )
+  compared.append(sweep.filter(trial => trial.policy == :reserved(plan.slots)))
+  Study { plan, compared, sweep }
+}
+
+// Each tenth of the list, which keeps the sweep short for a long list, and the chosen number.
+fn slots_to_try(list_size: Size, chosen: Size) -> List<Size> {
+  var slots: List<Size> = [chosen]
+  for tenths in 0..=10 { slots.push_unique(list_size * tenths / 10) }
+  slots.sorted()
+}
+
+// Returns the trial with the highest mean of a figure, and the first of them in a tie.
+pub fn best(trials: [Trial], figure: fn(Measures) -> F64?) -> Trial? {
+  var leader: (Trial, F64)? = none
+  for trial in trials {
+    mean = stats.mean(trial.figures(figure)) else continue
+    if leader is some((_, highest)) and highest >= mean { continue }
+    leader = (trial, mean)
+  }
+
+  (try leader).0
 }
 
 fn run_trial(plan: Plan, policy: Policy) -> Trial {

@@ -1,0 +1,35 @@
+expect slots_to_try(1, 1) == [0, 1]
+expect slots_to_try(4, 1) == [0, 1, 2, 3, 4]
+expect slots_to_try(30, 4) == [0, 3, 4, 6, 9, 12, 15, 18, 21, 24, 27, 30]
+
+const small = Plan {
+  worlds: 2,
+  seed: 1,
+  shape: Shape { viewers: 20, catalog: 12, uploads: 1, days: 8 },
+  rules: Rules { list_size: 3, newcomer_days: 2 },
+  behavior: Behavior { position_bias: 1.0, drift: 0.01 },
+  slots: 2,
+}
+
+test "every ranker meets the same worlds, which differ from each other" {
+  study = run(small)
+  expect study.compared.map(trial => trial.policy) == [:popularity, :thompson, :reserved(2)]
+  for trial in study.compared + study.sweep {
+    expect trial.worlds.size == 2 and trial.worlds[0] != trial.worlds[1]
+    for index in 0..2 {
+      world = worlds.invent(small.shape, 1, index + 1)
+      expect trial.worlds[index]
+        == measures.of(simulation.run(world, trial.policy, small.rules, small.behavior))
+    }
+  }
+}
+
+test "the best trial has the highest mean, and a tie goes to fewer slots" {
+  var sweep = run(small).sweep
+  for slots, satisfaction in [0.1, 0.3, 0.3, 0.2] {
+    for edit world in sweep[slots].worlds { world.satisfaction = satisfaction }
+  }
+
+  expect best(sweep, world => world.satisfaction)?.policy == :reserved(1)
+  expect best(sweep, _ => none) is none
+}

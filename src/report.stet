@@ -168,6 +168,22 @@ fn advice(sweep: [Trial]) -> Text {
     )
   }
 
+  scores = leader.figures(world => world.satisfaction)
+  var close = List<Int>()
+  for trial in sweep {
+    if trial.policy is :reserved(slots)
+        and trial.policy != leader.policy
+        and not stats.is_clearly_above(scores, trial.figures(world => world.satisfaction)) {
+      close.push(slots)
+    }
+  }
+
+  if not close.is_empty() {
+    output.add(
+      "Slot counts that weren't clearly worse: {close.map(slots => "{slots}").join(", ")}.\n"
+    )
+  }
+
   output
 }
 

@@ -18,6 +18,15 @@ pub fn standard_error(values: [F64]) -> F64? {
   (variance / F64(values.size)).sqrt()
 }
 
+// True if `a` is above `b` by more than two standard errors. They're compared in pairs, which
+// cancels the noise that a pair shares, such as that of one world.
+pub fn is_clearly_above(a: [F64], b: [F64]) -> Bool {
+  require a.size == b.size
+
+  gaps = List.filled_by(a.size, at => a[at] - b[at])
+  mean(gaps) is some(gap) and standard_error(gaps) is some(error) and gap > 2.0 * error
+}
+
 pub fn share(part: Int, whole: Int) -> F64? {
   if whole == 0 { none } else { F64(part) / F64(whole) }
 }

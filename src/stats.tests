@@ -9,6 +9,12 @@ expect standard_error([1.0, 3.0]) == 1.0
 expect standard_error([5.0, 5.0, 5.0]) == 0.0
 expect standard_error([1.0]) is none
 
+expect is_clearly_above([1.1, 5.2, 9.1], [1.0, 5.0, 9.0])
+expect not is_clearly_above([1.0, 5.0, 9.0], [1.1, 5.2, 9.1])
+expect not is_clearly_above([3.0, 4.0, 9.0], [1.0, 5.0, 9.0])
+expect not is_clearly_above([1.0, 2.0], [1.0, 2.0])
+expect not is_clearly_above([9.0], [1.0])
+
 expect top_share([1, 5, 0, 2], 2) == 0.875
 expect top_share([1, 5], 9) == 1.0
 expect top_share([0, 0], 1) is none

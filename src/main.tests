@@ -37,3 +37,56 @@ test "options that make no sense are refused" with scenarios {
       == refusal("--list-size is above --catalog, so a list can't be filled")
   })
 }
+
+test "each option reaches the plan" {
+  options = Options {
+    worlds: 1,
+    seed: 2,
+    days: 3,
+    viewers: 4,
+    catalog: 50,
+    uploads: 6,
+    list_size: 17,
+    slots: 8,
+    newcomer_days: 9,
+    position_bias: 0.5,
+    drift: 0.25,
+  }
+
+  expect options.plan() == Plan {
+    worlds: 1,
+    seed: 2,
+    shape: Shape { days: 3, viewers: 4, catalog: 50, uploads: 6 },
+    rules: Rules { list_size: 17, newcomer_days: 9 },
+    behavior: Behavior { position_bias: 0.5, drift: 0.25 },
+    slots: 8,
+  }
+}
+
+type Few = Int where 1 <= it <= 5
+
+test "odd little worlds get a whole report, with no broken figures" (
+  seed: Int,
+  counts: [Few; 8],
+  position_bias: Exponent,
+  drift: Fraction,
+) {
+  [worlds, days, viewers, spare, uploads, list_size, slots, newcomer_days] = counts
+  options = Options {
+    worlds,
+    seed,
+    days,
+    viewers,
+    catalog: list_size + spare - 1,
+    uploads: uploads - 1,
+    list_size,
+    slots: slots % (list_size + 1),
+    newcomer_days,
+    position_bias,
+    drift,
+  }
+
+  output = report.text(study.run(options.plan()))
+  expect output.contains("satisfaction was highest with")
+  expect not output.lower_ascii().contains("nan") and not output.lower_ascii().contains("inf")
+}

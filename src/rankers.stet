@@ -33,6 +33,8 @@ spec fn is_eligible(tally: Tally, history: History, rules: Rules) -> Bool {
 }
 
 pub fn Ranker.new(policy: Policy, rules: Rules, history: History) -> Ranker {
+  claim result.policy == policy and result.rules == rules and identical(result.history, history)
+
   beliefs = history.videos.map(tally => Belief.new(tally))
   scores = match policy {
     :popularity => history.videos.map(tally => F64(tally.clicks))

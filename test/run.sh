@@ -1,0 +1,46 @@
+#!/bin/sh
+# Runs the built program at its real size.
+set -e
+
+# Prints the given field of a ranker's row, in the section whose title matches.
+figure() {
+  awk -F '  +' -v title="$2" -v ranker="$3" -v field="$4" \
+    '$0 ~ title { inside = 1 } inside && $2 == ranker { print $field + 0; exit }' "$1"
+}
+
+# Fails unless the first number is below the second.
+below() {
+  awk -v a="$1" -v b="$2" 'BEGIN { exit !(a != "" && b != "" && a + 0 < b + 0) }' ||
+    { echo "expected '$1' to be below '$2'" >&2; exit 1; }
+}
+
+# The runs are spread over the cores, which mustn't change the report.
+"$PROGRAM" > report
+"$PROGRAM" > again
+cmp report again
+
+# Both kinds of exploration beat popularity, and keep luck from winning.
+for ranker in "Thompson sampling" "2 reserved slots"; do
+  below "$(figure report SATISFACTION Popularity 3)" "$(figure report SATISFACTION "$ranker" 3)"
+  below "$(figure report CONCENTRATION "$ranker" 3)" "$(figure report CONCENTRATION Popularity 3)"
+  below "$(figure report DISCOVERED "$ranker" 3)" "$(figure report DISCOVERED Popularity 3)"
+  below "$(figure report LUCK "$ranker" 3)" "$(figure report LUCK "$ranker" 4)"
+done
+below "$(figure report LUCK Popularity 4)" "$(figure report LUCK Popularity 3)"
+
+# Too little exploration costs satisfaction, and so does too much.
+for ranker in "0 reserved slots" "8 reserved slots"; do
+  below "$(figure report EXPLORATION "$ranker" 4)" "$(figure report EXPLORATION "1 reserved slot" 4)"
+done
+
+# A year, with a larger catalog and longer lists.
+"$PROGRAM" --worlds 2 --days 365 --catalog 1000 --uploads 5 --list-size 30 > year
+grep -q "satisfaction was highest with" year
+
+# A report that can't be written isn't a success.
+if [ -w /dev/full ]; then
+  status=0
+  "$PROGRAM" --worlds 1 --days 1 > /dev/full 2> errors || status=$?
+  [ "$status" = 1 ]
+  grep -q "the report was lost" errors
+fi

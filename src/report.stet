@@ -169,6 +169,10 @@ fn advice(sweep: [Trial]) -> Text {
   }
 
   scores = leader.figures(world => world.satisfaction)
+  if scores.size == 1 {
+    return output + "One world can't show whether that's more than chance.\n"
+  }
+
   var close = List<Int>()
   for trial in sweep {
     if trial.policy is :reserved(slots)

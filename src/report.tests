@@ -113,6 +113,7 @@ test "each figure appears under its own heading" {
 
     Apart from Thompson sampling, satisfaction was highest with 2 reserved slots.
     That gave the median upload a trial of 17 impressions.
+    One world can't show whether that's more than chance.
 
     """
 }

@@ -26,3 +26,23 @@ SPEC.md is a short brief. These are the readings that were chosen, and each one 
 5. Reserved slots go to eligible newcomers whenever there are enough.
 6. The comparison is fair and repeatable: every ranker gets the same worlds, and the same options
    give the same report.
+
+## Other rules that a user would notice
+
+- The launch catalog is uploaded on day 0, so its videos start as newcomers too. No ranker is in
+  charge on that day, and its clicks count in every figure about all clicks, but not in satisfaction.
+- A tie in a ranking goes to the earlier upload. Appeal has nothing to do with that order.
+- A click rate counts an impression in slot n as 1/n of a look, whatever `--position-bias` is, and
+  starts from one click in ten looks.
+- A newcomer may also earn an ordinary slot. If it's drawn for a reserved one, it moves there for
+  that list. Reserved slots that have no newcomer go back to the ranking.
+- Satisfaction uses a viewer's taste as it is that day, so drift toward what's shown raises it.
+- The final quarter is the last quarter of `--days`, rounded up.
+- A trial is only measured for uploads after the launch whose time as a newcomer has ended.
+- A world that doesn't define a figure, such as a share of no clicks, is left out of that mean. If
+  none does, the report says "n/a".
+- The sweep tries each tenth of the list, and `--slots`. Its advice is the number with the highest
+  satisfaction over all days, or the fewest in a tie. Another number is clearly worse if, compared
+  world by world, it's behind by more than two standard errors.
+- `--list-size` can't be above `--catalog`, nor `--slots` above `--list-size`. Counts stop at a
+  billion, only to keep the arithmetic in range.

@@ -1,3 +1,4 @@
+import ./model
 import ./worlds { Shape }
 
 const shape = Shape { viewers: 50, catalog: 12, uploads: 2, days: 10 }
@@ -51,4 +52,76 @@ test "viewers come to like what they're shown, unless there's no drift" {
   drifting = run(one, :popularity, usual_rules, usual)
   expect drifting.satisfaction[60] > drifting.satisfaction[0]
   expect run(one, :popularity, usual_rules, Behavior { ..usual, drift: 0.0 }).tastes == one.tastes
+}
+
+test "a click moves the taste of the viewer who made it, and an impression moves nobody's" {
+  // One viewer at a time wants the only video's topic, and the others have no interest in it.
+  var world = worlds.invent(Shape { viewers: 3, catalog: 1, uploads: 0, days: 20 }, 1, 1)
+  world.videos[0].appeal = 0.5
+  world.videos[0].topic = 5
+  fan = each(0..3)
+  for viewer in 0..3 {
+    world.tastes[viewer].watch(2, if viewer == fan { 0.1 } else { 1.0 })
+  }
+
+  world.tastes[fan].watch(5, 0.5)
+
+  played = run(world, each_policy(), usual_rules, usual)
+  clicks = played.history.clicks()
+  expect 0 < clicks < 21
+  var expected = copy world.tastes
+  for _ in 0..clicks { expected[fan].watch(5, usual.drift) }
+  expect played.tastes == expected
+}
+
+fn expect_same_as_model(world: World, policy: Policy, rules: Rules, behavior: Behavior) {
+  played = run(world, policy, rules, behavior)
+  days = model.days(world, policy, rules, behavior)
+  last_day = world.shape.days
+  expect played.history == days[last_day].history
+  expect played.tastes == days[last_day].tastes
+  expect played.satisfaction == days.map(day => day.satisfaction)
+  expect played.after_launch == days[0].history
+  expect played.before_final_quarter == days[last_day * 3 / 4].history
+
+  var trials = List<Size>()
+  for id, video in world.videos {
+    if video.uploaded_on > 0
+        and days.get(video.uploaded_on + rules.newcomer_days - 1) is some(day) {
+      trials.push(day.history.videos[id].impressions)
+    }
+  }
+
+  expect played.newcomer_impressions == trials
+}
+
+type Few = Int where 1 <= it <= 7
+type Bias = F64 where 0.0 <= it <= 3.0
+
+test "little worlds play out as in the plain model" (
+  seed: Int,
+  counts: [Few; 7],
+  position_bias: Bias,
+  drift: Fraction,
+) {
+  [audience, spare, uploads, days, list_size, slots, newcomer_days] = counts
+  little = Shape { viewers: audience, catalog: list_size + spare - 1, uploads: uploads - 1, days }
+  for policy in [Policy.popularity, Policy.thompson, Policy.reserved(slots % (list_size + 1))] {
+    expect_same_as_model(
+      worlds.invent(little, seed, 1),
+      policy,
+      Rules { list_size, newcomer_days },
+      Behavior { position_bias, drift },
+    )
+  }
+}
+
+test "so does a longer run, with the default list and every number of reserved slots" {
+  world = worlds.invent(Shape { viewers: 12, catalog: 30, uploads: 1, days: 40 }, 1, 1)
+  rules = Rules { list_size: 10, newcomer_days: 14 }
+  for policy in [Policy.popularity, Policy.thompson] {
+    expect_same_as_model(world, policy, rules, usual)
+  }
+
+  for slots in 0..=10 { expect_same_as_model(world, :reserved(slots), rules, usual) }
 }

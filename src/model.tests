@@ -1,0 +1,69 @@
+// A slow, plain simulation, written from README.md and NOTES.md, for the real one to agree with.
+// It shares the history, the beliefs and the tastes, which have their own tests. It mustn't call
+// the real rankers, lists or days, or one slip would change both.
+import random { Rng }
+import ./belief { Belief }
+import ./history { History, VideoId }
+import ./rankers { Policy, Rules }
+import ./simulation { Behavior }
+import ./viewers { Taste }
+import ./worlds { World }
+
+// How things stand at the end of a day.
+pub data Day { history: History, tastes: List<Taste>, satisfaction: F64 }
+
+// Returns every day of a run, from the launch on.
+pub fn days(world: World, policy: Policy, rules: Rules, behavior: Behavior) -> List<Day> {
+  var played = List<Day>(), history = History.new(), tastes = world.tastes
+  var click_rng = random.new(world.click_seed), ranker_rng = random.new(world.ranker_seed)
+  for day in 0..=world.shape.days {
+    for video in world.videos {
+      if video.uploaded_on == day { history.upload() }
+    }
+
+    morning = history
+    var satisfaction = 0.0
+    for edit taste in tastes {
+      list = list_for(if day == 0 { :random } else { policy }, rules, morning, edit ranker_rng)
+      var looks = 0.0, interest = 0.0
+      for slot, id in list {
+        video = world.videos[id]
+        attention = F64(slot + 1).pow(-behavior.position_bias)
+        chance = attention * (video.appeal * taste.liking(video.topic))
+        is_clicked = click_rng.float() < chance
+        history.record(id, slot, is_clicked)
+        if is_clicked { taste.watch(video.topic, behavior.drift) }
+        looks += attention
+        interest += chance
+      }
+
+      satisfaction += interest / looks
+    }
+
+    played.push(Day { history, tastes, satisfaction: satisfaction / F64(tastes.size) })
+    history.start_next_day()
+  }
+
+  played
+}
+
+fn list_for(policy: Policy, rules: Rules, history: History, edit rng: Rng) -> List<VideoId> {
+  scores = history.videos.map(tally => match policy {
+    :random => rng.float()
+    :popularity => F64(tally.clicks)
+    :thompson => Belief.new(tally).draw(edit rng)
+    :reserved(_) => (F64(tally.clicks) + 1.0) / (tally.looks + 10.0)
+  })
+
+  online = List.filled_by(scores.size, video => VideoId(video))
+  ranking = online.sorted_by(video => (-scores[video], video))
+  :reserved(slots) = policy else return copy ranking.first_items(rules.list_size)
+
+  // The day of a video's upload is its first day as a newcomer.
+  newcomers = online.filter(
+    video => history.today - history.videos[video].uploaded_on + 1 <= rules.newcomer_days
+  )
+  picks = rng.sample(newcomers, slots)
+  others = ranking.filter(video => not picks.has(video))
+  copy others.first_items(rules.list_size - picks.size) + picks
+}

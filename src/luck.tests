@@ -1,4 +1,8 @@
 import ./fixtures { run_with }
+import ./model
+import ./rankers { Rules }
+import ./simulation { Behavior }
+import ./worlds { Shape }
 
 // With 400 viewers and 400 videos, each video gets just two impressions at the launch. The last
 // two are the best, and they lose any tie.
@@ -24,4 +28,35 @@ test "leaders that deserve their place are in neither group, and only late click
   contest = of(run_with(:popularity, 8, videos))
   expect contest == Contest { lucky_clicks: 0, unlucky_clicks: 0, all_clicks: late }
   expect not contest.luck_won()
+}
+
+type Few = Int where 1 <= it <= 7
+
+test "a video is lucky or unlucky by how many were ahead of it at the launch" (
+  seed: Int,
+  counts: [Few; 5],
+) {
+  [audience, spare, uploads, days, list_size] = counts
+  catalog = list_size + spare
+  world = worlds.invent(Shape { viewers: 5 * audience, catalog, uploads, days }, seed, 1)
+  rules = Rules { list_size, newcomer_days: 2 }
+  behavior = Behavior { position_bias: 0.5, drift: 0.01 }
+  played = model.days(world, :thompson, rules, behavior).map(day => day.history.videos)
+  launched = List.filled_by(catalog, video => video)
+
+  var expected = Contest { lucky_clicks: 0, unlucky_clicks: 0, all_clicks: 0 }
+  for id, video in world.videos {
+    late_clicks = played[days][id].clicks - (played[days * 3 / 4].get(id)?.clicks else 0)
+    expected.all_clicks += late_clicks
+    if video.uploaded_on > 0 { continue }
+
+    // A tie in clicks goes to the earlier upload.
+    more_clicked =
+      launched.count(other => (played[0][other].clicks, -other) > (played[0][id].clicks, -id))
+    more_appealing = launched.count(other => world.videos[other].appeal > video.appeal)
+    if more_clicked < list_size <= more_appealing { expected.lucky_clicks += late_clicks }
+    if more_appealing < list_size <= more_clicked { expected.unlucky_clicks += late_clicks }
+  }
+
+  expect of(simulation.run(world, :thompson, rules, behavior)) == expected
 }

@@ -1,6 +1,7 @@
 import ./fixtures { run_with }
 import ./rankers { Rules }
 import ./simulation { Behavior }
+import ./viewers { Fraction, topic_count }
 import ./worlds { Shape }
 
 const rules = Rules { list_size: 2, newcomer_days: 2 }
@@ -27,4 +28,74 @@ test "an upload's trial is its impressions as a newcomer, once that's over" {
   videos: List<(F64, Size)> = [(0.9, 0), (0.9, 0), (0.0, 3)]
   expect of(run_with(:reserved(1), each(4, 8), videos)).newcomer_impressions == 800.0
   expect of(run_with(:reserved(1), 3, videos)).newcomer_impressions is none
+}
+
+test "taste shift is the mean, over the viewers, of the interest that has moved" {
+  // The first viewer's clicks move all of their interest to the video's topic, which had a quarter
+  // of it. The second has no interest in that topic, and so never clicks.
+  var world = worlds.invent(Shape { viewers: 2, catalog: 1, uploads: 0, days: 30 }, 1, 1)
+  world.videos[0].appeal = 1.0
+  world.videos[0].topic = 5
+  world.tastes[0].watch(2, 1.0)
+  world.tastes[0].watch(5, 0.25)
+  world.tastes[1].watch(3, 1.0)
+  run = simulation.run(world, :popularity, rules, Behavior { ..steady, drift: 1.0 })
+  expect of(run).taste_shift == (0.75 + 0.0) / 2.0
+}
+
+// True if both are none, or they only differ by rounding.
+fn is_near(found: F64?, expected: F64?) -> Bool {
+  match (found, expected) {
+    (some(a), some(b)) => (a - b).abs() < 1e-9
+    (none, none) => true
+    else => false
+  }
+}
+
+fn ratio(part: F64, whole: Int) -> F64? {
+  if whole == 0 { none } else { part / F64(whole) }
+}
+
+// Works out a viewer's share of interest in a topic from their liking for it.
+fn share_from(liking: F64) -> F64 { liking / (1.0 - liking) / F64(topic_count) }
+
+type Few = Int where 1 <= it <= 7
+
+test "each measure is what the report says it is" (seed: Int, counts: [Few; 6], drift: Fraction) {
+  [audience, spare, uploads, days, list_size, newcomer_days] = counts
+  shape = Shape { viewers: audience, catalog: list_size + 3 * spare, uploads: uploads - 1, days }
+  world = worlds.invent(shape, seed, 1)
+  behavior = Behavior { ..steady, drift }
+  run = simulation.run(world, :reserved(1), Rules { list_size, newcomer_days }, behavior)
+  measured = of(run)
+
+  final_days = run.satisfaction.last_items((days + 3) / 4)
+  expect is_near(measured.satisfaction, ratio(run.satisfaction.last_items(days).sum(), days))
+  expect is_near(measured.final_satisfaction, ratio(final_days.sum(), final_days.size))
+
+  var gained = 0.0
+  for viewer, taste in run.tastes {
+    for topic in 0..topic_count {
+      gain = share_from(taste.liking(topic)) - share_from(world.tastes[viewer].liking(topic))
+      if gain > 0.0 { gained += gain }
+    }
+  }
+
+  expect is_near(measured.taste_shift, ratio(gained, audience))
+
+  tallies = run.history.videos
+  clicks = tallies.map(tally => Int(tally.clicks)).sorted_by(count => -count)
+  gaps = clicks.sum(a => clicks.sum(b => (a - b).abs()))
+  unseen = tallies.count(tally => tally.looks == 0.0)
+  expect is_near(measured.top_share, ratio(F64(clicks[..list_size].sum()), clicks.sum()))
+  expect is_near(measured.gini, ratio(F64(gaps), 2 * clicks.size * clicks.sum()))
+  expect is_near(measured.never_shown, ratio(F64(unseen), world.videos.size))
+
+  // No more than half of the trials are on either side of the median.
+  trials = run.newcomer_impressions.map(count => F64(count))
+  expect (measured.newcomer_impressions is none) == trials.is_empty()
+  if measured.newcomer_impressions is some(median) {
+    expect 2 * trials.count(trial => trial < median) <= trials.size
+    expect 2 * trials.count(trial => trial > median) <= trials.size
+  }
 }

@@ -1,5 +1,6 @@
 import ./fixtures { run_with }
-import ./rankers
+import ./rankers { Rules }
+import ./simulation { Behavior }
 
 type Few = Int where 0 <= it <= 6
 
@@ -33,4 +34,33 @@ test "popularity misses a good upload, but a dud or a late one isn't counted" {
 test "exploration finds it" {
   policy = each(rankers.Policy.thompson, rankers.Policy.reserved(1))
   expect not of(run_with(policy, 8, videos)).missed.any(miss => miss.video == 2)
+}
+
+test "a video is discovered at exactly one click for every four viewers, and not one sooner" {
+  // Only the first viewer clicks, so longer runs pass through each count of clicks in turn.
+  (audience, enough) = each((8, 2), (9, 3), (12, 3))
+  var counts = Set<Int>()
+  for days in 0..=8 {
+    var world = worlds.invent(Shape { viewers: audience, catalog: 1, uploads: 0, days }, 1, 1)
+    world.videos[0].appeal = 1.0
+    world.videos[0].topic = 5
+    for viewer, edit taste in world.tastes {
+      taste.watch(if viewer == 0 { 5 } else { 2 }, 1.0)
+    }
+
+    rules = Rules { list_size: 1, newcomer_days: 1 }
+    run = simulation.run(world, :popularity, rules, Behavior { position_bias: 1.0, drift: 0.0 })
+    clicks = run.history.clicks()
+    counts.add(clicks)
+    expect clicks_to_be_discovered(world.shape) == enough
+    expect of(run).missed.size == Int(clicks < enough)
+  }
+
+  expect counts.has(enough - 1) and counts.has(enough)
+}
+
+test "an upload is judged up to the day before the final quarter" {
+  found = of(run_with(:popularity, 8, [(0.4, 0), (0.3, 0), (0.8, 6), (0.9, 7)]))
+  expect found.good == 3
+  expect found.missed.map(miss => Int(miss.video)) == [2]
 }

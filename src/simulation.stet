@@ -31,9 +31,28 @@ pub type Run {
     @world.videos[video].uploaded_on <= @history.today
   }
 
+  // Each of them went online on its own day, and none of the others is overdue.
+  claim worlds.is_in_upload_order(@world.videos)
+  claim every video in 0..@history.videos.size {
+    @history.videos[video].uploaded_on == @world.videos[video].uploaded_on
+  }
+
+  claim every video in @history.videos.size..@world.videos.size {
+    @world.videos[video].uploaded_on >= @history.today
+  }
+
+// True if the history has just those videos that have been uploaded by today.
+spec fn Run.is_up_to_date(self) -> Bool {
+  every id, video in @world.videos {
+    (id < @history.videos.size) == (video.uploaded_on <= @history.today)
+  }
+}
+
 // Plays every day of a world. Day 0 is the launch, when there's nothing to rank by. Its lists are
 // random, and the same whatever the policy.
 pub fn run(world: World, policy: Policy, rules: Rules, behavior: Behavior) -> Run {
+  proved require worlds.is_in_upload_order(world.videos)
+
   var state = Run {
     world,
     rules,
@@ -51,6 +70,8 @@ pub fn run(world: World, policy: Policy, rules: Rules, behavior: Behavior) -> Ru
   state.play_day(:random)
   state.after_launch = state.history
   for day in 1..=world.shape.days {
+    invariant state.is_up_to_date()
+
     if day == world.shape.final_quarter() { state.before_final_quarter = state.history }
     state.history.start_next_day()
     state.play_day(policy)
@@ -61,6 +82,8 @@ pub fn run(world: World, policy: Policy, rules: Rules, behavior: Behavior) -> Ru
 
 // Uploads today's videos, and gives each viewer one list.
 fn Run.play_day(edit self, policy: Policy) {
+  claim @is_up_to_date()
+
   while @world.videos.get(@history.videos.size) is some(next)
       and next.uploaded_on <= @history.today {
     @history.upload()
@@ -87,6 +110,8 @@ fn Run.show(edit self, viewer: Size, list: [VideoId]) -> F64 {
   // Every list passes through here, whichever ranker made it.
   proved require lists.is_valid(list, @history.videos.size)
   proved require every video in list { @world.videos[video].uploaded_on <= @history.today }
+  proved require @is_up_to_date()
+  proved require list.size == min(@rules.list_size, @history.videos.size)
   claim @history.videos.size == (old @history).videos.size
   claim @history.today == (old @history).today
 

@@ -23,14 +23,30 @@ pub data World {
   ranker_seed: u64,
 }
 
+pub spec fn is_in_upload_order(videos: [Video]) -> Bool {
+  every later in 0..videos.size {
+    every earlier in 0..later { videos[earlier].uploaded_on <= videos[later].uploaded_on }
+  }
+}
+
 // Returns one of a seed's worlds. Its first days are the same however many more there are.
 pub fn invent(shape: Shape, seed: Int, number: Int) -> World {
+  claim is_in_upload_order(result.videos)
+
   var seeds = random.stream(seed, number)
   var taste_rng = random.new(seeds.next()), video_rng = random.new(seeds.next())
   tastes = List.filled_by(shape.viewers, _ => Taste.invent(edit taste_rng))
   var videos = List.filled_by(shape.catalog, _ => Video.invent(0, edit video_rng))
   for day in 1..=shape.days {
-    for _ in 0..shape.uploads { videos.push(Video.invent(day, edit video_rng)) }
+    invariant is_in_upload_order(videos)
+    invariant every video in videos { video.uploaded_on <= day }
+
+    for _ in 0..shape.uploads {
+      invariant is_in_upload_order(videos)
+      invariant every video in videos { video.uploaded_on <= day }
+
+      videos.push(Video.invent(day, edit video_rng))
+    }
   }
 
   World { shape, tastes, videos, click_seed: seeds.next(), ranker_seed: seeds.next() }

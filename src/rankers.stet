@@ -28,7 +28,7 @@ pub type Ranker {
   claim @newcomers.size == @history.videos.count(tally => is_eligible(tally, @history, @rules))
   claim every video in @newcomers { is_eligible(@history.videos[video], @history, @rules) }
 
-spec fn is_eligible(tally: Tally, history: History, rules: Rules) -> Bool {
+pub spec fn is_eligible(tally: Tally, history: History, rules: Rules) -> Bool {
   tally.uploaded_on <= history.today < tally.uploaded_on + rules.newcomer_days
 }
 

@@ -4,13 +4,14 @@ import ./history { History, VideoId }
 import ./lists
 import ./rankers { Policy, Ranker, Rules }
 import ./viewers { Fraction, Taste }
-import ./worlds { World }
+import ./worlds { Video, World }
 
 pub data Behavior { position_bias: F64, drift: Fraction }
 
 // One ranker's run in one world.
 pub type Run {
   pub readonly world: World,
+  pub readonly policy: Policy,
   pub readonly rules: Rules,
   pub readonly history: History,
   pub readonly after_launch: History = History.new(),
@@ -48,13 +49,36 @@ spec fn Run.is_up_to_date(self) -> Bool {
   }
 }
 
+// This goes by the world's dates and the run's rules, and not by anything that a ranker was told.
+spec fn is_newcomer(video: Video, today: Size, rules: Rules) -> Bool {
+  video.uploaded_on <= today < video.uploaded_on + rules.newcomer_days
+}
+
+// True if the list's reserved slots all have newcomers, as far as there are newcomers to fill them.
+spec fn Run.keeps_reserved_slots(self, list: [VideoId]) -> Bool {
+  :reserved(slots) = @policy else return true
+  newcomers = @world.videos.count(video => is_newcomer(video, @history.today, @rules))
+  every slot in list.size - min(min(slots, list.size), newcomers)..list.size {
+    list[slot] < @world.videos.size
+      and is_newcomer(@world.videos[list[slot]], @history.today, @rules)
+  }
+}
+
 // Plays every day of a world. Day 0 is the launch, when there's nothing to rank by. Its lists are
 // random, and the same whatever the policy.
 pub fn run(world: World, policy: Policy, rules: Rules, behavior: Behavior) -> Run {
   proved require worlds.is_in_upload_order(world.videos)
 
+  // What `show` requires of each list is judged by these arguments, and there's no way around it.
+  claim before Run.show(shown, _, _) {
+    identical(shown.world, world) and shown.policy == policy and shown.rules == rules
+  }
+
+  claim never uses History.record except [Run.show]
+
   var state = Run {
     world,
+    policy,
     rules,
     history: History.new(),
     tastes: world.tastes,
@@ -67,21 +91,21 @@ pub fn run(world: World, policy: Policy, rules: Rules, behavior: Behavior) -> Ru
     ranker_rng: random.new(world.ranker_seed),
   }
 
-  state.play_day(:random)
+  state.play_day()
   state.after_launch = state.history
   for day in 1..=world.shape.days {
     invariant state.is_up_to_date()
 
     if day == world.shape.final_quarter() { state.before_final_quarter = state.history }
     state.history.start_next_day()
-    state.play_day(policy)
+    state.play_day()
   }
 
   state
 }
 
 // Uploads today's videos, and gives each viewer one list.
-fn Run.play_day(edit self, policy: Policy) {
+fn Run.play_day(edit self) {
   claim @is_up_to_date()
 
   while @world.videos.get(@history.videos.size) is some(next)
@@ -89,7 +113,8 @@ fn Run.play_day(edit self, policy: Policy) {
     @history.upload()
   }
 
-  ranker = Ranker.new(policy, @rules, @history)
+  proof newcomer_counts_agree(self, @world.videos.size)
+  ranker = Ranker.new(if @history.today == 0 { :random } else { @policy }, @rules, @history)
   var total = 0.0
   for viewer in 0..@tastes.size {
     list = ranker.list(edit @ranker_rng)
@@ -112,6 +137,7 @@ fn Run.show(edit self, viewer: Size, list: [VideoId]) -> F64 {
   proved require every video in list { @world.videos[video].uploaded_on <= @history.today }
   proved require @is_up_to_date()
   proved require list.size == min(@rules.list_size, @history.videos.size)
+  proved require @keeps_reserved_slots(list)
   claim @history.videos.size == (old @history).videos.size
   claim @history.today == (old @history).today
 
@@ -128,4 +154,16 @@ fn Run.show(edit self, viewer: Size, list: [VideoId]) -> F64 {
   }
 
   expected_clicks / @attention[..list.size].sum()
+}
+
+// Among the first `size` uploads, a ranker can find as many newcomers as the world really has.
+proof fn newcomer_counts_agree(state: Run, size: Int) {
+  require state.is_up_to_date() and 0 <= size <= state.world.videos.size
+  claim state.world.videos[..size].count(
+    video => is_newcomer(video, state.history.today, state.rules)
+  )
+    == state.history.videos.first_items(size)
+      .count(tally => rankers.is_eligible(tally, state.history, state.rules))
+
+  if size > 0 { newcomer_counts_agree(state, size - 1) }
 }

@@ -141,6 +141,26 @@ fn Run.show(edit self, viewer: Size, list: [VideoId]) -> F64 {
   claim @history.videos.size == (old @history).videos.size
   claim @history.today == (old @history).today
 
+  // What's recorded is this list: one impression for each slot, from the top down.
+  claim History.record.calls.size == list.size
+  claim before History.record(_, id, slot, _) {
+    slot == History.record.calls.size and list[slot] == id
+  }
+
+  // A taste moves once for each click, toward the clicked video's topic.
+  claim Taste.watch.calls.size == History.record(is_clicked: true).calls.size
+  claim before Taste.watch(_, topic, drift) {
+    last History.record(_, id, _, true) returned _
+      and topic == (old @world).videos[id].topic
+      and drift == old @drift
+  }
+
+  // Nobody's taste changes unless they click.
+  claim if History.record(is_clicked: true) never called { identical(@tastes, old @tastes) }
+  claim every other in 0..@tastes.size {
+    if other != viewer { identical(@tastes[other], (old @tastes)[other]) }
+  }
+
   var expected_clicks = 0.0
   for slot, id in list {
     video = @world.videos[id]

@@ -76,6 +76,11 @@ pub fn run(world: World, policy: Policy, rules: Rules, behavior: Behavior) -> Ru
 
   claim never uses History.record except [Run.show]
 
+  // After the launch, the ranker is exactly the one that was asked for.
+  claim before Ranker.new(its_policy, its_rules, history) {
+    its_rules == rules and its_policy == if history.today == 0 { :random } else { policy }
+  }
+
   var state = Run {
     world,
     policy,

@@ -27,7 +27,21 @@ pub data Study {
   sweep: List<Trial>,     // from no reserved slots to all of them
 }
 
+// True if a trial has each of the plan's worlds, played by the plan's rules and the trial's policy.
+spec fn is_fair(trial: Trial, plan: Plan) -> Bool {
+  trial.worlds.size == plan.worlds and every index, measured in trial.worlds {
+    world = worlds.invent(plan.shape, plan.seed, index + 1)
+    identical(measured, measures.of(simulation.run(world, trial.policy, plan.rules, plan.behavior)))
+  }
+}
+
 pub fn run(plan: Plan) -> Study {
+  claim every trial in result.compared { is_fair(trial, plan) }
+  claim every trial in result.sweep { is_fair(trial, plan) }
+  claim result.compared.map(trial => trial.policy)
+    == [:popularity, :thompson, :reserved(plan.slots)]
+  claim identical(result.plan, plan)
+
   var compared =
     parallel.map([Policy.popularity, Policy.thompson], policy => run_trial(plan, policy))
   sweep = parallel.map(
@@ -40,6 +54,8 @@ pub fn run(plan: Plan) -> Study {
 
 // Each tenth of the list, which keeps the sweep short for a long list, and the chosen number.
 fn slots_to_try(list_size: Size, chosen: Size) -> List<Size> {
+  claim result.count_of(chosen) == 1
+
   var slots: List<Size> = [chosen]
   for tenths in 0..=10 { slots.push_unique(list_size * tenths / 10) }
   slots.sorted()
@@ -58,6 +74,8 @@ pub fn best(trials: [Trial], figure: fn(Measures) -> F64?) -> Trial? {
 }
 
 fn run_trial(plan: Plan, policy: Policy) -> Trial {
+  claim result.policy == policy and is_fair(result, plan)
+
   results = parallel.filled_by(plan.worlds, index => {
     world = worlds.invent(plan.shape, plan.seed, index + 1)
     measures.of(simulation.run(world, policy, plan.rules, plan.behavior))

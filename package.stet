@@ -7,3 +7,9 @@ limits src/main.stet
   // The rankers can't call anything that knows about appeal or tastes.
   only src/study, src/simulation, src/measures, src/discovery may use src/worlds.stet
   only src/worlds, src/simulation, src/measures may use src/viewers.stet
+  // A line only limits direct calls, so the modules that lead to those two need lines as well.
+  only src/study may use src/simulation.stet
+  only src/measures, src/report may use src/luck.stet, src/discovery.stet
+  only src/study, src/report may use src/measures.stet
+  only src/main, src/report may use src/study.stet
+  only src/main may use src/report.stet

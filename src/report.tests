@@ -117,3 +117,83 @@ test "each figure appears under its own heading" {
 
     """
 }
+
+// The rows of the tables in a section, as their cells with | between them.
+fn rows_in(words: Str) -> List<Text> {
+  words.lines().filter(line => line.starts_with("  ")).map(line => {
+    line.split_text("  ").map(part => part.trim()).filter(part => not part.is_empty()).join("|")
+  })
+}
+
+// The first cell of each row, below the headings.
+fn names_in(words: Str) -> List<Text> { rows_in(words)[1..].map(row => "{row.cut('|').0}") }
+
+// Two worlds with no misses, where the sweep's best isn't the number of slots that's compared.
+fn calm_study() -> Study {
+  sweep = [trial_with(0, [0.2, 0.2]), trial_with(1, [0.3, 0.3]), trial_with(2, [0.4, 0.4])]
+  Study {
+    plan: Plan {
+      worlds: 2,
+      seed: 1,
+      shape: Shape { viewers: 400, catalog: 2, uploads: 0, days: 1 },
+      rules: Rules { list_size: 2, newcomer_days: 2 },
+      behavior: Behavior { position_bias: 1.0, drift: 0.0 },
+      slots: 1,
+    },
+    compared: [
+      Trial { ..trial_with(0, [0.1, 0.1]), policy: :popularity },
+      Trial { ..trial_with(0, [0.5, 0.5]), policy: :thompson },
+      sweep[1],
+    ],
+    sweep,
+  }
+}
+
+test "four sections compare the three rankers, and the last shows the sweep" {
+  calm = calm_study()
+  for words in [satisfaction(calm), concentration(calm), undiscovered(calm), luck(calm)] {
+    expect names_in(words) == ["Popularity", "Thompson sampling", "1 reserved slot"]
+  }
+
+  expect names_in(exploration(calm))
+    == ["0 reserved slots", "1 reserved slot", "2 reserved slots", "Thompson sampling"]
+  expect exploration(calm).contains("satisfaction was highest with 2 reserved slots.\n")
+}
+
+test "misses are added up over the worlds, and the best three are named with their worlds" {
+  var one = calm_study()
+  one.compared.truncate(1)
+  tally = fixtures.run_with(:popularity, 1, [(0.0, 0)]).history.videos[0]
+  edit measured = one.compared[0].worlds
+  measured[0].discovery = Discovery { good: 10, missed: [Miss { video: 0, appeal: 0.7, tally }] }
+  measured[1].discovery = Discovery { good: 6, missed: [] }
+  expect rows_in(undiscovered(one)).last() == "Popularity|1|#1|70.0|0|800|0"
+
+  for video, appeal in [0.5, 0.9, 0.6] {
+    one.compared[0].worlds[1].discovery.missed.push(Miss { video, appeal, tally })
+  }
+
+  expect rows_in(undiscovered(one)) == [
+    "Ranker|Never discovered|In all worlds",
+    "Popularity|30% ±20|4 of 16",
+    "Best ones missed|World|Video|Appeal|Day|Impressions|Clicks",
+    "Popularity|2|#2|90.0|0|800|0",
+    "Popularity|1|#1|70.0|0|800|0",
+    "Popularity|2|#3|60.0|0|800|0",
+  ]
+}
+
+test "luck only wins a world where the lucky videos have more clicks" {
+  var contested = calm_study()
+  for ranker, lucky_clicks in [10, 20, 30] {
+    edit measured = contested.compared[ranker].worlds
+    measured[0].contest = Contest { lucky_clicks, unlucky_clicks: 20, all_clicks: 100 }
+    measured[1].contest = Contest { lucky_clicks, unlucky_clicks: 10, all_clicks: 100 }
+  }
+
+  expect rows_in(luck(contested))[1..] == [
+    "Popularity|10% ±0|15% ±5|0 of 2",
+    "Thompson sampling|20% ±0|15% ±5|1 of 2",
+    "1 reserved slot|30% ±0|15% ±5|2 of 2",
+  ]
+}

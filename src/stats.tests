@@ -15,6 +15,10 @@ expect not is_clearly_above([3.0, 4.0, 9.0], [1.0, 5.0, 9.0])
 expect not is_clearly_above([1.0, 2.0], [1.0, 2.0])
 expect not is_clearly_above([9.0], [1.0])
 
+// These gaps have a standard error of 1, and a mean of 2 or just over.
+expect not is_clearly_above([1.0, 3.0], [0.0, 0.0])
+expect is_clearly_above([1.01, 3.01], [0.0, 0.0])
+
 expect top_share([1, 5, 0, 2], 2) == 0.875
 expect top_share([1, 5], 9) == 1.0
 expect top_share([0, 0], 1) is none

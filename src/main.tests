@@ -22,6 +22,41 @@ test "a fifth of the list is reserved, unless --slots is given" with scenarios {
   })
 }
 
+test "a fifth that isn't whole is rounded up" {
+  (list_size, slots) = each((1, 1), (5, 1), (6, 2), (10, 2), (11, 3))
+  expect Options { list_size: Positive(list_size), slots: none }.plan().slots == slots
+}
+
+test "the defaults are the ones that README.md's figures come from" {
+  expect Options { slots: none }.plan() == Plan {
+    worlds: 8,
+    seed: 1,
+    shape: Shape { days: 120, viewers: 400, catalog: 200, uploads: 3 },
+    rules: Rules { list_size: 10, newcomer_days: 14 },
+    behavior: Behavior { position_bias: 1.0, drift: 0.005 },
+    slots: 2,
+  }
+}
+
+test "the command prints the study that its options ask for" with scenarios {
+  plan = Plan {
+    worlds: 2,
+    seed: -7,
+    shape: Shape { days: 9, viewers: 11, catalog: 8, uploads: 1 },
+    rules: Rules { list_size: 5, newcomer_days: 3 },
+    behavior: Behavior { position_bias: 0.0, drift: 0.25 },
+    slots: 4,
+  }
+
+  with_tool(() => {
+    printed = run_command(
+      "--worlds 2 --seed -7 --days 9 --viewers 11 --catalog 8 --uploads 1 --list-size 5"
+        + " --newcomer-days 3 --position-bias 0 --drift 0.25 --slots 4"
+    )
+    expect printed == CommandResult { exit_code: 0, stdout: report.text(study.run(plan)) }
+  })
+}
+
 fn refusal(message: Str) -> CommandResult {
   CommandResult { exit_code: 2, stderr: "feedback-sandbox: {message} (see --help)\n" }
 }

@@ -21,3 +21,15 @@ test "the shares always add up to 1" (seed: Int, watched: List<Topic>, drift: Fr
   expect (taste.shares.sum() - 1.0).abs() < 1e-9
   expect 0.0 <= taste.liking(each(0..topic_count)) < 1.0
 }
+
+test "every way of dividing a viewer's interest is equally likely" {
+  // If so, the chance that a topic has more than x of it is (1 - x)^7.
+  var rng = random.new(1)
+  tastes = List.filled_by(10_000, _ => Taste.invent(edit rng))
+  for topic in 0..topic_count {
+    for bound in [0.02, 0.125, 0.4] {
+      found = F64(tastes.count(taste => taste.shares[topic] > bound)) / F64(tastes.size)
+      expect (found - (1.0 - bound).powi(7)).abs() < 0.02
+    }
+  }
+}

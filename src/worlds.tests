@@ -26,3 +26,21 @@ test "most videos have little appeal, and a few have a lot" {
   expect 4800 < videos.count(video => video.appeal < 0.16) < 5200
   expect 70 < videos.count(video => video.appeal > 0.68) < 140
 }
+
+test "worlds share neither their viewers nor their luck" {
+  first = invent(small, 1, 1)
+  other = each(invent(small, 1, 2), invent(small, 2, 1))
+  expect first.tastes != other.tastes
+  expect Set.of([first.click_seed, first.ranker_seed, other.click_seed, other.ranker_seed]).size
+    == 4
+}
+
+test "uploads are as appealing as the catalog, and both cover the topics evenly" {
+  videos = invent(Shape { ..small, catalog: 8000, uploads: 80, days: 100 }, 1, 1).videos
+  for half in [videos[..8000], videos[8000..]] {
+    expect 3830 < half.count(video => video.appeal < 0.16) < 4200
+    for topic in 0..topic_count {
+      expect 880 < half.count(video => video.topic == topic) < 1120
+    }
+  }
+}

@@ -41,12 +41,7 @@ pub fn invent(shape: Shape, seed: Int, number: Int) -> World {
     invariant is_in_upload_order(videos)
     invariant every video in videos { video.uploaded_on <= day }
 
-    for _ in 0..shape.uploads {
-      invariant is_in_upload_order(videos)
-      invariant every video in videos { video.uploaded_on <= day }
-
-      videos.push(Video.invent(day, edit video_rng))
-    }
+    for _ in 0..shape.uploads { videos.push(Video.invent(day, edit video_rng)) }
   }
 
   World { shape, tastes, videos, click_seed: seeds.next(), ranker_seed: seeds.next() }

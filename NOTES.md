@@ -36,7 +36,8 @@ SPEC.md is a short brief. These are the readings that were chosen, and each one 
   starts from one click in ten looks.
 - A newcomer may also earn an ordinary slot. If it's drawn for a reserved one, it moves there for
   that list. Reserved slots that have no newcomer go back to the ranking.
-- Satisfaction uses a viewer's taste as it is that day, so drift toward what's shown raises it.
+- A click moves the viewer's taste at once, so it counts for the rest of that list. Satisfaction uses
+  the taste as it is at each slot, so drift toward what's shown raises it.
 - The final quarter is the last quarter of `--days`, rounded up.
 - A trial is only measured for uploads after the launch whose time as a newcomer has ended.
 - A world that doesn't define a figure, such as a share of no clicks, is left out of that mean. If

@@ -53,19 +53,44 @@ reserved slots to see what the slots themselves add.
 
 ## What's proved, and what's only tested
 
-Proved, for every input:
+Proved, of every list that a viewer is shown:
 
-- No list that a viewer is shown repeats a video, or includes one before its upload day.
+- It doesn't repeat a video, or include one before its upload day.
+- It's full whenever enough videos have been uploaded. No upload goes online late.
+- In a run with reserved slots, its last slots go to eligible newcomers whenever there are enough.
+  If there are too few, every one of them gets a slot. This goes by the world's own upload dates and
+  the run's settings, whatever the ranker was told.
+- It's recorded as one impression for each slot, and nothing else is ever recorded.
+- Showing it changes nobody else's taste, and changes the viewer's only if they click.
+
+These proofs say nothing about how many lists there are, or which videos fill the other slots. That
+each viewer gets one list a day, in the ranker's order, is only tested.
+
+Also proved, for every input:
+
 - No video has more clicks than impressions.
-- A ranker's lists are full whenever enough videos are online.
-- The reserved-slots ranker gives its last slots to eligible newcomers whenever there are enough.
-  If there are too few, every one of them gets a slot.
+- A study compares popularity, Thompson sampling and the chosen number of reserved slots. Each of
+  those, and each step of the sweep, is measured by running that ranker in the same worlds with the
+  same settings. Getting the settings from the command line, and the results into the right rows,
+  is only tested.
+- Of the good videos from before the final quarter, exactly those with less than one click for every
+  four viewers count as undiscovered. Finding the good videos, and the final quarter's first day, is
+  only tested.
 
 Enforced by the compiler: a ranker is given only its settings, random numbers and the history of
-uploads, impressions and clicks, and it can't call the code that knows appeal or tastes.
+uploads, impressions and clicks, and it can't call the code that knows appeal or tastes, directly or
+through another module. The limits in package.stet cover calls and not data, so don't give a ranker
+another parameter, or the history another field, that tells it more.
 
-Only tested: that the simulation gives each ranker the right settings and history, and uploads each
-video on its day; the order within a list; that newcomers get even chances; the random
-distributions; clicks and drifting tastes; that rankers meet the same worlds, and that a report
-repeats; and every figure in the report. Indexes and arithmetic that aren't proved safe are checked
-at run time.
+Only tested:
+
+- Whole runs match a slow, plain model (src/model.tests), whose rankers see just the history as it
+  stood that morning. That covers the order of each list, the clicks, the drift of tastes,
+  satisfaction and newcomers' trials. The model shares the history, Thompson sampling's draws and
+  the arithmetic of tastes, which have their own tests.
+- The measures, including taste shift and luck, match their definitions in small generated worlds.
+- Newcomers get even chances, and appeal, topics, tastes and draws have the right distributions.
+- The report's wording, totals and advice, the options and their defaults, and that a report repeats.
+
+Checked at run time: indexes and arithmetic that aren't proved safe. Nothing proves that a run ends,
+or that it fits in memory.

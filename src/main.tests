@@ -57,6 +57,17 @@ test "the command prints the study that its options ask for" with scenarios {
   })
 }
 
+test "the advice says so when popularity beats every number of reserved slots" with scenarios {
+  with_tool(() => {
+    printed = run_command("--days 1 --seed 6").stdout
+    expect printed.contains("  Popularity         19.5 ±")
+    expect printed.contains("  0 reserved slots     n/a     18.5 ±")
+
+    advice = printed.split_text("\n\n").last() else panic("a report has paragraphs")
+    expect advice.contains("highest with 0 reserved slots") and advice.contains("Popularity")
+  })
+}
+
 fn refusal(message: Str) -> CommandResult {
   CommandResult { exit_code: 2, stderr: "feedback-sandbox: {message} (see --help)\n" }
 }

@@ -160,6 +160,30 @@ test "four sections compare the three rankers, and the last shows the sweep" {
   expect exploration(calm).contains("satisfaction was highest with 2 reserved slots.\n")
 }
 
+// Scores in quarters, whose sums are exact, so that ties are common.
+type Quarters = Int where 0 <= it <= 4
+
+test "the advice names the best slot count, and just those rankers that did better still" (
+  scores: [[Quarters; 2]; 5],
+) {
+  var drawn = calm_study()
+  trials = List.filled_by(5, at => trial_with(at, scores[at].map(score => F64(score) / 4.0)))
+  drawn.sweep = copy trials[..3]
+  drawn.compared = [
+    Trial { ..trials[3], policy: :popularity },
+    Trial { ..trials[4], policy: :thompson },
+    trials[1],
+  ]
+
+  totals = scores.map(pair => pair[0] + pair[1])
+  highest = max(totals[0], max(totals[1], totals[2]))
+  slots = totals.find(highest) else panic("the highest is one of them")
+  words = text(drawn).split_text("\n\n").last() else panic("a report has paragraphs")
+  expect words.contains("highest with {slots} reserved")
+  expect words.contains("Popularity") == (totals[3] > highest)
+  expect words.contains("Thompson") == (totals[4] > highest)
+}
+
 test "misses are added up over the worlds, and the best three are named with their worlds" {
   var one = calm_study()
   one.compared.truncate(1)

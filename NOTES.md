@@ -44,6 +44,7 @@ SPEC.md is a short brief. These are the readings that were chosen, and each one 
   none does, the report says "n/a".
 - The sweep tries each tenth of the list, and `--slots`. Its advice is the number with the highest
   satisfaction over all days, or the fewest in a tie. Another number is clearly worse if, compared
-  world by world, it's behind by more than two standard errors.
+  world by world, it's behind by more than two standard errors. Popularity and Thompson sampling
+  are named after the advice if their satisfaction is higher still, by however little.
 - `--list-size` can't be above `--catalog`, nor `--slots` above `--list-size`. Counts stop at a
   billion, only to keep the arithmetic in range.

@@ -154,14 +154,14 @@ fn exploration(study: Study) -> Text {
     ])
   }
 
-  section("HOW MUCH EXPLORATION DO NEW VIDEOS NEED?", notes, rows) + "\n" + advice(study.sweep)
+  sweep = section("HOW MUCH EXPLORATION DO NEW VIDEOS NEED?", notes, rows)
+  "{sweep}\n{advice(study.sweep)}{better_rankers(study)}"
 }
 
 fn advice(sweep: [Trial]) -> Text {
   leader =
     best(sweep, world => world.satisfaction) else panic("a sweep has trials with ranked days")
-  var output =
-    "Apart from Thompson sampling, satisfaction was highest with {name(leader.policy)}.\n"
+  var output = "Of these slot counts, satisfaction was highest with {name(leader.policy)}.\n"
   if stats.mean(leader.figures(world => world.newcomer_impressions)) is some(impressions) {
     output.add(
       "That gave the median upload a trial of {Unit.count.format(impressions)} impressions.\n"
@@ -189,6 +189,22 @@ fn advice(sweep: [Trial]) -> Text {
   }
 
   output
+}
+
+// Names any rankers that beat every number of reserved slots.
+fn better_rankers(study: Study) -> Text {
+  names = study.compared
+    .filter(trial => study.sweep.all(tried => mean_satisfaction(trial) > mean_satisfaction(tried)))
+    .map(trial => name(trial.policy))
+  if names.is_empty() {
+    ""
+  } else {
+    "Rankers with higher satisfaction still: {names.join(", ")}.\n"
+  }
+}
+
+fn mean_satisfaction(trial: Trial) -> F64 {
+  stats.mean(trial.figures(world => world.satisfaction)) else panic("a trial has ranked days")
 }
 
 // The headings, and then the cells of each row.

@@ -30,7 +30,7 @@ test "the advice names the best number of slots, and those that are too close to
     trial_with(2, [0.32, 0.37, 0.51]),
   ]
   expect advice(sweep) == """
-    Apart from Thompson sampling, satisfaction was highest with 1 reserved slot.
+    Of these slot counts, satisfaction was highest with 1 reserved slot.
     That gave the median upload a trial of 100 impressions.
     Slot counts that weren't clearly worse: 2.
 
@@ -111,7 +111,7 @@ test "each figure appears under its own heading" {
       Ranker            Trial  Satisfaction  Final quarter  Never discovered
       2 reserved slots     17          11.0           12.0               40%
 
-    Apart from Thompson sampling, satisfaction was highest with 2 reserved slots.
+    Of these slot counts, satisfaction was highest with 2 reserved slots.
     That gave the median upload a trial of 17 impressions.
     One world can't show whether that's more than chance.
 

@@ -38,6 +38,13 @@ test "the advice names the best number of slots, and those that are too close to
   expect not advice(sweep[..2]).contains("clearly")
 }
 
+test "the advice words a trial's impressions like any other count" {
+  (impressions, words) = each((1.2, "1 impression"), (1.7, "2 impressions"))
+  var trial = trial_with(1, [0.3])
+  trial.worlds[0].newcomer_impressions = impressions
+  expect advice([trial]).contains("a trial of {words}.\n")
+}
+
 // Every figure is different, so that one in the wrong column shows.
 test "each figure appears under its own heading" {
   tally = fixtures.run_with(:popularity, 2, [(0.0, 0), (0.0, 1)]).history.videos[1]

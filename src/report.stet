@@ -163,9 +163,8 @@ fn advice(sweep: [Trial]) -> Text {
     best(sweep, world => world.satisfaction) else panic("a sweep has trials with ranked days")
   var output = "Of these slot counts, satisfaction was highest with {name(leader.policy)}.\n"
   if stats.mean(leader.figures(world => world.newcomer_impressions)) is some(impressions) {
-    output.add(
-      "That gave the median upload a trial of {Unit.count.format(impressions)} impressions.\n"
-    )
+    count = impressions.round().to_int() else panic("a mean of counts fits in an Int")
+    output.add("That gave the median upload a trial of {counted(count, "impression")}.\n")
   }
 
   scores = leader.figures(world => world.satisfaction)

@@ -21,16 +21,32 @@ pub fn History.new() -> History { History {} }
 
 pub fn History.clicks(self) -> Int { @videos.sum(tally => Int(tally.clicks)) }
 
-pub fn History.start_next_day(edit self) { @today += 1 }
+pub fn History.start_next_day(edit self) {
+  claim identical(self, History { ..old self, today: old @today + 1 })
+
+  @today += 1
+}
 
 // Puts the next video online.
-pub fn History.upload(edit self) { @videos.push(Tally { uploaded_on: @today }) }
+pub fn History.upload(edit self) {
+  // It starts with nothing but its date, and nothing else changes.
+  claim identical(self, History { ..old self, videos: @videos })
+  claim identical(
+    @videos[..],
+    old @videos + [Tally { uploaded_on: @today, impressions: 0, clicks: 0, looks: 0.0 }],
+  )
+
+  @videos.push(Tally { uploaded_on: @today })
+}
 
 // Records one impression. Slot 0 is the top of a list.
 pub fn History.record(edit self, video: VideoId, slot: Size, is_clicked: Bool) {
   require video < @videos.size
   claim @videos[video].impressions == (old @videos)[video].impressions + 1
   claim @videos[video].clicks == (old @videos)[video].clicks + Int(is_clicked)
+  claim every other in 0..@videos.size {
+    if other != video { identical(@videos[other], (old @videos)[other]) }
+  }
 
   edit tally = @videos[video]
   tally.impressions += 1

@@ -64,6 +64,9 @@ spec fn Run.keeps_reserved_slots(self, list: [VideoId]) -> Bool {
   }
 }
 
+spec fn impressions(history: History) -> Int { history.videos.sum(tally => Int(tally.impressions)) }
+spec fn clicks(history: History) -> Int { history.videos.sum(tally => Int(tally.clicks)) }
+
 // Plays every day of a world. Day 0 is the launch, when there's nothing to rank by. Its lists are
 // random, and the same whatever the policy.
 pub fn run(world: World, policy: Policy, rules: Rules, behavior: Behavior) -> Run {
@@ -75,6 +78,10 @@ pub fn run(world: World, policy: Policy, rules: Rules, behavior: Behavior) -> Ru
   }
 
   claim never uses History.record except [Run.show]
+
+  // The history ends with just the impressions and clicks that were recorded.
+  claim impressions(result.history) == History.record.calls.size
+  claim clicks(result.history) == History.record(is_clicked: true).calls.size
 
   // After the launch, the ranker is exactly the one that was asked for.
   claim before Ranker.new(its_policy, its_rules, history) {
@@ -112,6 +119,8 @@ pub fn run(world: World, policy: Policy, rules: Rules, behavior: Behavior) -> Ru
 // Uploads today's videos, and gives each viewer one list.
 fn Run.play_day(edit self) {
   claim @is_up_to_date()
+  claim impressions(@history) == impressions(old @history) + History.record.calls.size
+  claim clicks(@history) == clicks(old @history) + History.record(is_clicked: true).calls.size
 
   while @world.videos.get(@history.videos.size) is some(next)
       and next.uploaded_on <= @history.today {
@@ -150,6 +159,12 @@ fn Run.show(edit self, viewer: Size, list: [VideoId]) -> F64 {
   claim History.record.calls.size == list.size
   claim before History.record(_, id, slot, _) {
     slot == History.record.calls.size and list[slot] == id
+  }
+
+  claim impressions(@history) == impressions(old @history) + History.record.calls.size
+  claim clicks(@history) == clicks(old @history) + History.record(is_clicked: true).calls.size
+  claim every id, tally in @history.videos {
+    tally.impressions == (old @history).videos[id].impressions + Int(list.has(id))
   }
 
   // A taste moves once for each click, toward the clicked video's topic.

@@ -79,6 +79,14 @@ pub fn run(world: World, policy: Policy, rules: Rules, behavior: Behavior) -> Ru
 
   claim never uses History.record except [Run.show]
 
+  // Each day is played once, in order, with all of the world's viewers.
+  claim Run.play_day.calls.size == world.shape.days + 1
+  claim before Run.play_day(played) {
+    played.history.today == Run.play_day.calls.size and played.tastes.size == world.tastes.size
+  }
+
+  claim never uses Run.show except [Run.play_day]
+
   // The history ends with just the impressions and clicks that were recorded.
   claim impressions(result.history) == History.record.calls.size
   claim clicks(result.history) == History.record(is_clicked: true).calls.size
@@ -121,6 +129,12 @@ fn Run.play_day(edit self) {
   claim @is_up_to_date()
   claim impressions(@history) == impressions(old @history) + History.record.calls.size
   claim clicks(@history) == clicks(old @history) + History.record(is_clicked: true).calls.size
+
+  // Each viewer gets one list, which is just what the ranker returned.
+  claim Run.show.calls.size == @tastes.size
+  claim before Run.show(_, viewer, list) {
+    viewer == Run.show.calls.size and last Ranker.list returned ranked and ranked == list
+  }
 
   while @world.videos.get(@history.videos.size) is some(next)
       and next.uploaded_on <= @history.today {

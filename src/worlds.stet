@@ -32,6 +32,7 @@ pub spec fn is_in_upload_order(videos: [Video]) -> Bool {
 // Returns one of a seed's worlds. Its first days are the same however many more there are.
 pub fn invent(shape: Shape, seed: Int, number: Int) -> World {
   claim is_in_upload_order(result.videos)
+  claim result.shape == shape and result.tastes.size == shape.viewers
 
   var seeds = random.stream(seed, number)
   var taste_rng = random.new(seeds.next()), video_rng = random.new(seeds.next())

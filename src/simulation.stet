@@ -130,6 +130,11 @@ fn Run.play_day(edit self) {
   claim impressions(@history) == impressions(old @history) + History.record.calls.size
   claim clicks(@history) == clicks(old @history) + History.record(is_clicked: true).calls.size
 
+  // The ranker is made from its settings and a history, and from nothing else.
+  claim before Ranker.list(ranker, _) {
+    identical(ranker, Ranker.new(ranker.policy, ranker.rules, ranker.history))
+  }
+
   // Each viewer gets one list, which is just what the ranker returned.
   claim Run.show.calls.size == @tastes.size
   claim before Run.show(_, viewer, list) {

@@ -125,3 +125,39 @@ test "so does a longer run, with the default list and every number of reserved s
 
   for slots in 0..=10 { expect_same_as_model(world, :reserved(slots), rules, usual) }
 }
+
+// These two compare whole runs, so they notice a leak by any route, such as a new parameter of a
+// ranker or a new field of the history. The model wouldn't, once it was changed to match.
+const long = Shape { viewers: 3, catalog: 12, uploads: 1, days: 120 }
+
+// What a ranker has done: each video's impressions, and how high up they were.
+fn exposure(world: World, policy: Policy) -> List<(Size, F64)> {
+  run(world, policy, usual_rules, usual).history.videos
+    .map(tally => (tally.impressions, tally.looks))
+}
+
+test "no ranker can tell how appealing a video is if nobody clicks on it" (seed: Int) {
+  // These viewers only ever click on topics 0 and 1.
+  var world = worlds.invent(long, seed, 1)
+  for edit taste in world.tastes {
+    taste.watch(0, 1.0)
+    taste.watch(1, 0.5)
+  }
+
+  var changed = copy world
+  for id, other in worlds.invent(long, seed, 2).videos {
+    if world.videos[id].topic > 1 and other.topic > 1 { changed.videos[id] = other }
+  }
+
+  policy = each_policy()
+  expect changed.videos != world.videos
+  expect exposure(changed, policy) == exposure(world, policy)
+}
+
+test "no ranker can tell what viewers like if they never click" (seed: Int) {
+  var world = worlds.invent(long, seed, 1)
+  for edit video in world.videos { video.appeal = 0.0 }
+  changed = World { ..world, tastes: worlds.invent(long, seed, 2).tastes }
+  policy = each_policy()
+  expect exposure(changed, policy) == exposure(world, policy)
+}

@@ -60,15 +60,18 @@ Proved, of every list that a viewer is shown:
 - In a run with reserved slots, its last slots go to eligible newcomers whenever there are enough.
   If there are too few, every one of them gets a slot. This goes by the world's own upload dates and
   the run's settings, whatever the ranker was told.
-- It's recorded as one impression for each slot, and nothing else is ever recorded.
+- It's just what the ranker returned, in the same order.
+- It adds one impression to each of its videos, and none to any other.
 - Showing it changes nobody else's taste, and changes the viewer's only if they click.
 
-These proofs say nothing about how many lists there are, or which videos fill the other slots. That
-each viewer gets one list a day, in the ranker's order, is only tested.
+Which videos a ranker chooses for the other slots, and in what order, is only tested.
 
 Also proved, for every input:
 
 - No video has more clicks than impressions.
+- Each viewer gets exactly one list on the launch day, and on each day after it.
+- A run's impressions and clicks add up to just those that were recorded as lists were shown. An
+  upload starts with none.
 - A study compares popularity, Thompson sampling and the chosen number of reserved slots. Each of
   those, and each step of the sweep, is measured by running that ranker in the same worlds with the
   same settings. Getting the settings from the command line, and the results into the right rows,
@@ -77,13 +80,14 @@ Also proved, for every input:
   four viewers count as undiscovered. Finding the good videos, and the final quarter's first day, is
   only tested.
 
-Enforced by the compiler: a ranker is given only its settings, random numbers and the history of
-uploads, impressions and clicks, and it can't call the code that knows appeal or tastes, directly or
-through another module. The limits in package.stet cover calls and not data, so don't give a ranker
-another parameter, or the history another field, that tells it more.
+Enforced by the compiler: a ranker can't call the code that knows appeal or tastes, directly or
+through another module. It's proved to be made from just its settings and a history of uploads,
+impressions and clicks. That no hidden data reaches it by another route, such as a new argument for
+each visit, is only tested.
 
 Only tested:
 
+- Changing appeal or tastes that no click reveals makes no difference to what's shown.
 - Whole runs match a slow, plain model (src/model.tests), whose rankers see just the history as it
   stood that morning. That covers the order of each list, the clicks, the drift of tastes,
   satisfaction and newcomers' trials. The model shares the history, Thompson sampling's draws and

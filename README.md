@@ -28,8 +28,9 @@ Here is one of the default report's five sections:
       2 reserved slots    0% ±0   27% ±8                 0 of 8
 
 The time grows with worlds × days × viewers × videos, since Thompson sampling draws for every video
-on every visit. Eight worlds of a year, with 2,000 viewers and 2,800 videos, take about 45 seconds
-on four cores. The exit code is 2 for a bad option, and 1 if the report can't be written.
+on every visit, and with the list's size too. Eight worlds of a year, with 2,000 viewers and 2,800
+videos, take about 45 seconds on four cores. The exit code is 2 for a bad option, 1 if the report
+can't be written, and 102 if the system refuses more memory.
 
 ## The model
 
@@ -46,10 +47,17 @@ on four cores. The exit code is 2 for a bad option, and 1 if the report can't be
 | Thompson sampling | The best click rates, drawn for each visit from what each video's record makes plausible |
 | Reserved slots | The best estimated click rates, and then randomly chosen newcomers in the last slots |
 
-The results describe this model, and not a real site. Two things are worth knowing as you read them.
-Popularity can never replace the launch's leaders, so its luck figures mostly show how noisy the
-launch was. And reserved slots differ from popularity in two ways, so compare with the row for 0
-reserved slots to see what the slots themselves add.
+The results describe this model, and not a real site. As you read them, keep these in mind:
+
+- Popularity can never replace the launch's leaders, so its luck figures mostly show how noisy the
+  launch was.
+- Reserved slots differ from popularity in two ways, so compare with the row for 0 reserved slots to
+  see what the slots themselves add.
+- The rankers always correct their click rates for a position bias of 1. With another
+  `--position-bias`, their correction is wrong, and that can reverse the report's answers.
+- Even a ranker that knew every appeal would leave some good videos undiscovered, about 12% with the
+  default options.
+- With only two or three worlds, a slot count can look clearly worse by chance.
 
 ## What's proved, and what's only tested
 

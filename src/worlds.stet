@@ -40,6 +40,8 @@ pub fn invent(shape: Shape, seed: Int, number: Int) -> World {
   var videos = List.filled_by(shape.catalog, _ => Video.invent(0, edit video_rng))
   for day in 1..=shape.days {
     invariant is_in_upload_order(videos)
+
+    // That's why today's uploads can go at the end.
     invariant every video in videos { video.uploaded_on <= day }
 
     for _ in 0..shape.uploads { videos.push(Video.invent(day, edit video_rng)) }

@@ -9,27 +9,9 @@ Unless a line says otherwise, its figures are from 40 worlds with the default op
   and clicks, so they always assume 1. With `--position-bias 0`, two reserved slots then lose to
   popularity (satisfaction 20.9 against 24.4), and luck wins in 34 worlds. If the rankers were told
   the bias, the slots would score 31.9, and luck would win in none.
-- **Who is an "eligible newcomer"?** A video in its first `--newcomer-days` days, counting the day
-  of its upload. So rankers know which videos are online and since when, as well as past
-  impressions and clicks.
-- **What fills the slots that aren't reserved?** The best click rates, and not the most clicks. A
-  newcomer can't catch up with months of clicks during a trial, so by that measure no trial could
-  ever lead to a promotion. Two reserved slots score 32.8, but would score 22.0 below the most
-  clicked videos, where popularity alone has 23.0.
-- **What is a "good" video, and when is it "discovered"?** It's good if, on the day of its upload,
-  it had enough appeal to belong in a list. It's discovered once it has one click for every four
-  viewers. That's hard to reach low in a list: a ranker that knew every appeal would miss 12%, or
-  44% with `--position-bias 2`. At one click for every twenty, Thompson sampling would miss 6% and
-  not 25%.
 - **How sure is "clearly worse"?** It's two standard errors, however few worlds there are. Of 100
   seeds, it ruled out the best slot count in 14 with two worlds, in 10 with three and in 1 with
   eight. A wider margin for few worlds (Student's t) would rule out less.
-- **Should luck need a margin to win a world?** It has none, so one click decides, and a row can
-  show wins for luck beside a lucky share of 0%.
-- **Are lists personal?** No. The rankers are simple, and don't know who is asking.
-- **Do videos wear out?** No. Appeal doesn't fade, and a viewer may click the same video on another
-  day. If appeal halved every 30 days, popularity would still keep its early leaders, and the advice
-  would be 3 reserved slots and not 2.
 
 ## Rules that must always hold
 
@@ -43,6 +25,15 @@ Unless a line says otherwise, its figures are from 40 worlds with the default op
 
 ## Other rules that a user would notice
 
+- An eligible newcomer is a video in its first `--newcomer-days` days, counting the day of its
+  upload.
+- The slots that aren't reserved go to the best click rates, and not the most clicks.
+- A video is good if, on the day of its upload, it had enough appeal to belong in a list. It's
+  discovered once it has one click for every four viewers.
+- Luck needs no margin to win a world. One click decides, so a row can show wins for luck beside a
+  lucky share of 0%.
+- Lists aren't personal: a ranker doesn't know who is asking.
+- Videos don't wear out. Appeal doesn't fade, and a viewer may click the same video on another day.
 - The launch catalog is uploaded on day 0, so its videos start as newcomers too. No ranker is in
   charge on that day, and its clicks count in every figure about all clicks, but not in satisfaction.
 - A tie in a ranking goes to the earlier upload. Appeal has nothing to do with that order.

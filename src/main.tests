@@ -68,6 +68,19 @@ test "the advice says so when popularity beats every number of reserved slots" w
   })
 }
 
+test "the heading gives the position bias and the drift, in the fewest digits" with scenarios {
+  (options, line) = each(
+    ("", "Position bias 1, drift 0.005"),
+    (" --position-bias 0.50 --drift 1.0", "Position bias 0.5, drift 1"),
+    (" --position-bias 10 --drift 0.000", "Position bias 10, drift 0"),
+    (" --position-bias -0 --drift 0.00000010", "Position bias 0, drift 1e-7"),
+    (" --drift 0.30000000000000004", "Position bias 1, drift 0.30000000000000004"),
+  )
+  with_tool(() => {
+    expect run_command("{small}{options}").stdout.contains(" a day\n{line}\nFigures are means")
+  })
+}
+
 fn refusal(message: Str) -> CommandResult {
   CommandResult { exit_code: 2, stderr: "feedback-sandbox: {message} (see --help)\n" }
 }

@@ -149,3 +149,65 @@ test "odd little worlds get a whole report, with no broken figures" (
   expect output.contains("satisfaction was highest with")
   expect not output.lower_ascii().contains("nan") and not output.lower_ascii().contains("inf")
 }
+
+// Reads a command line from a report, as a person would.
+fn arguments_in(printed: Str) -> List<Text> {
+  // Each option's value is the word that ends where these words first appear.
+  endings: List<(Str, Str)> = [
+    ("--worlds", " world"),
+    ("--days", " day"),
+    ("--viewers", " viewer"),
+    ("--catalog", " video"),
+    ("--uploads", " upload"),
+    ("--slots", " reserved slot"),
+  ]
+
+  // For the others, it's the word that follows.
+  beginnings: List<(Str, Str)> = [
+    ("--seed", "from seed "),
+    ("--list-size", "lists of "),
+    ("--newcomer-days", "in its first "),
+    ("--position-bias", "Position bias "),
+    ("--drift", "drift "),
+  ]
+
+  var arguments = List<Text>()
+  for (option, ending) in endings {
+    if printed.cut_text(ending) is (before, some(_)) and before.words().last() is some(value) {
+      arguments.append([copy option, value.replace(",", "")])
+    }
+  }
+
+  for (option, beginning) in beginnings {
+    if printed.cut_text(beginning) is (_, some(after)) and after.words().first() is some(value) {
+      arguments.append([copy option, value.replace(",", "")])
+    }
+  }
+
+  arguments
+}
+
+// All the options are drawn, so one that's added later has to be in the report too. Only those
+// that decide how long a run takes are replaced.
+test "the options can be read from a report, and give that report again" (
+  drawn: Options,
+  counts: [Few; 7],
+) {
+  [worlds, days, viewers, spare, uploads, list_size, slots] = counts
+  options = Options {
+    ..drawn,
+    worlds,
+    days,
+    viewers,
+    catalog: list_size + spare - 1,
+    uploads: uploads - 1,
+    list_size,
+    slots: drawn.slots.map(_ => Count(slots % (list_size + 1))),
+  }
+
+  printed = report.text(study.run(options.plan()))
+  arguments = arguments_in(printed)
+  recovered = cli.parse<Options>("feedback-sandbox", arguments.map(argument => argument[..]))
+  expect recovered.plan() == options.plan()
+  expect report.text(study.run(recovered.plan())) == printed
+}

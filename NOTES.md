@@ -22,6 +22,7 @@ Unless a line says otherwise, its figures are from 40 worlds with the default op
 5. Reserved slots go to eligible newcomers whenever there are enough.
 6. The comparison is fair and repeatable: every ranker gets the same worlds, and the same options
    give the same report.
+7. The options can all be read from a report, and running with them gives that report again.
 
 ## Other rules that a user would notice
 
@@ -51,5 +52,7 @@ Unless a line says otherwise, its figures are from 40 worlds with the default op
   satisfaction over all days, or the fewest in a tie. Another number is clearly worse if, compared
   world by world, it's behind by more than two standard errors. Popularity and Thompson sampling
   are named after the advice if their satisfaction is higher still, by however little.
+- The heading gives the position bias and the drift in the fewest digits that read back as the same
+  value, so a very small or large one has an exponent, as in `1e-7`.
 - `--list-size` can't be above `--catalog`, nor `--slots` above `--list-size`. Counts stop at a
   billion, only to keep the arithmetic in range.

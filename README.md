@@ -103,6 +103,7 @@ Only tested:
 - The measures, including taste shift and luck, match their definitions in small generated worlds.
 - Newcomers get even chances, and appeal, topics, tastes and draws have the right distributions.
 - The report's wording, totals and advice, the options and their defaults, and that a report repeats.
+- Every option can be read from a report, and running with them gives that report again.
 
 Checked at run time: indexes and arithmetic that aren't proved safe. Nothing proves that a run ends,
 or that it fits in memory.

@@ -25,6 +25,7 @@ fn introduction(plan: Plan) -> Text {
     Recommendation feedback sandbox
     {counted(plan.worlds, "world")} from seed {plan.seed}, {counted(shape.days, "day")}, {counted(shape.viewers, "viewer")}, lists of {plan.rules.list_size}
     {counted(shape.catalog, "video")} at the launch, then {counted(shape.uploads, "upload")} a day
+    Position bias {plan.behavior.position_bias}, drift {plan.behavior.drift}
     Figures are means over the worlds, ± one standard error.
 
     """

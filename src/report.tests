@@ -77,6 +77,7 @@ test "each figure appears under its own heading" {
     Recommendation feedback sandbox
     1 world from seed 5, 60 days, 30 viewers, lists of 4
     20 videos at the launch, then 3 uploads a day
+    Position bias 1, drift 0
     Figures are means over the worlds, ± one standard error.
 
     VIEWER SATISFACTION

@@ -81,6 +81,24 @@ test "the heading gives the position bias and the drift, in the fewest digits" w
   })
 }
 
+// The reports in golden/ came from the project's owner, and not from this program.
+fn expect_report(options: Str, expected: [u8]) {
+  with_tool(() => {
+    expect run_command(options) == CommandResult { exit_code: 0, stdout: expected.utf8_lossy() }
+  })
+}
+
+const two_worlds: [u8] = embed "golden/two-worlds.txt"
+const three_worlds: [u8] = embed "golden/three-worlds.txt"
+const eight_worlds: [u8] = embed "golden/eight-worlds.txt"
+
+test "with few worlds, it takes a wider gap to be clearly worse" with scenarios {
+  shape = "--days 12 --viewers 20 --catalog 12 --uploads 1 --list-size 4 --newcomer-days 3"
+  expect_report("--worlds 2 --seed 3 {shape}", two_worlds)
+  expect_report("--worlds 3 --seed 1 {shape}", three_worlds)
+  expect_report("--worlds 8 --seed 2 {shape}", eight_worlds)
+}
+
 fn refusal(message: Str) -> CommandResult {
   CommandResult { exit_code: 2, stderr: "feedback-sandbox: {message} (see --help)\n" }
 }

@@ -33,6 +33,10 @@ for ranker in "0 reserved slots" "8 reserved slots"; do
   below "$(figure report EXPLORATION "$ranker" 4)" "$(figure report EXPLORATION "1 reserved slot" 4)"
 done
 
+# Two worlds can rule out very little. With 60 worlds from this seed, 1 slot is best.
+"$PROGRAM" --worlds 2 --seed 6 > few
+grep -qxF "Slot counts that weren't clearly worse: 0, 1, 2, 3, 7, 8, 9." few
+
 # A year, with a larger catalog and longer lists.
 "$PROGRAM" --worlds 2 --days 365 --catalog 1000 --uploads 5 --list-size 30 > year
 grep -q "satisfaction was highest with" year

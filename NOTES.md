@@ -9,9 +9,6 @@ Unless a line says otherwise, its figures are from 40 worlds with the default op
   and clicks, so they always assume 1. With `--position-bias 0`, two reserved slots then lose to
   popularity (satisfaction 20.9 against 24.4), and luck wins in 34 worlds. If the rankers were told
   the bias, the slots would score 31.9, and luck would win in none.
-- **How sure is "clearly worse"?** It's two standard errors, however few worlds there are. Of 100
-  seeds, it ruled out the best slot count in 14 with two worlds, in 10 with three and in 1 with
-  eight. A wider margin for few worlds (Student's t) would rule out less.
 
 ## Rules that must always hold
 
@@ -50,8 +47,10 @@ Unless a line says otherwise, its figures are from 40 worlds with the default op
   none does, the report says "n/a".
 - The sweep tries each tenth of the list, and `--slots`. Its advice is the number with the highest
   satisfaction over all days, or the fewest in a tie. Another number is clearly worse if, compared
-  world by world, it's behind by more than two standard errors. Popularity and Thompson sampling
-  are named after the advice if their satisfaction is higher still, by however little.
+  world by world, it's behind by more than t standard errors. That t is the two-sided 95% point of
+  Student's t, with one degree of freedom fewer than there are worlds, to within 0.005. Popularity
+  and Thompson sampling are named after the advice if their satisfaction is higher still, by however
+  little.
 - The heading gives the position bias and the drift in the fewest digits that read back as the same
   value, so a very small or large one has an exponent, as in `1e-7`.
 - `--list-size` can't be above `--catalog`, nor `--slots` above `--list-size`. Counts stop at a

@@ -57,7 +57,8 @@ The results describe this model, and not a real site. As you read them, keep the
   `--position-bias`, their correction is wrong, and that can reverse the report's answers.
 - Even a ranker that knew every appeal would leave some good videos undiscovered, about 12% with the
   default options.
-- With only two or three worlds, a slot count can look clearly worse by chance.
+- A slot count has to be further behind to be clearly worse when there are few worlds, so two or
+  three worlds rule out little.
 
 ## What's proved, and what's only tested
 
@@ -102,6 +103,8 @@ Only tested:
   the arithmetic of tastes, which have their own tests.
 - The measures, including taste shift and luck, match their definitions in small generated worlds.
 - Newcomers get even chances, and appeal, topics, tastes and draws have the right distributions.
+- The margin for "clearly worse" is within 0.005 of Student's t, for 2 to 301 worlds and a few
+  counts up to a million. Of two equally good sides, it calls a given one worse 1 time in 40.
 - The report's wording, totals and advice, the options and their defaults, and that a report repeats.
 - Every option can be read from a report, and running with them gives that report again.
 

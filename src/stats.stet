@@ -18,13 +18,33 @@ pub fn standard_error(values: [F64]) -> F64? {
   (variance / F64(values.size)).sqrt()
 }
 
-// True if `a` is above `b` by more than two standard errors. They're compared in pairs, which
-// cancels the noise that a pair shares, such as that of one world.
+// True if `a` is above `b` by more standard errors than Student's t allows for chance. They're
+// compared in pairs, which cancels the noise that a pair shares, such as that of one world.
 pub fn is_clearly_above(a: [F64], b: [F64]) -> Bool {
   require a.size == b.size
 
   gaps = List.filled_by(a.size, at => a[at] - b[at])
-  mean(gaps) is some(gap) and standard_error(gaps) is some(error) and gap > 2.0 * error
+  mean(gaps) is some(gap)
+    and standard_error(gaps) is some(error)
+    and gap > student_t(gaps.size - 1) * error
+}
+
+// The two-sided 95% point of Student's t, to within 0.001.
+fn student_t(degrees_of_freedom: Size) -> F64 {
+  require degrees_of_freedom >= 1
+
+  // The series is too far off for these.
+  if degrees_of_freedom <= 3 { return [12.7062, 4.3027, 3.1824][degrees_of_freedom - 1] }
+
+  // Fisher's series around the normal distribution's point (Abramowitz and Stegun, 26.7.5).
+  z = 1.959964
+  n = F64(degrees_of_freedom)
+  g1 = (z.powi(3) + z) / 4.0
+  g2 = (5.0 * z.powi(5) + 16.0 * z.powi(3) + 3.0 * z) / 96.0
+  g3 = (3.0 * z.powi(7) + 19.0 * z.powi(5) + 17.0 * z.powi(3) - 15.0 * z) / 384.0
+  g4 = (79.0 * z.powi(9) + 776.0 * z.powi(7) + 1482.0 * z.powi(5) - 1920.0 * z.powi(3) - 945.0 * z)
+    / 92160.0
+  z + g1 / n + g2 / n.powi(2) + g3 / n.powi(3) + g4 / n.powi(4)
 }
 
 pub fn share(part: Int, whole: Int) -> F64? {

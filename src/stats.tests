@@ -12,15 +12,16 @@ expect standard_error([1.0, 3.0]) == 1.0
 expect standard_error([5.0, 5.0, 5.0]) == 0.0
 expect standard_error([1.0]) is none
 
-expect is_clearly_above([1.1, 5.2, 9.1], [1.0, 5.0, 9.0])
-expect not is_clearly_above([1.0, 5.0, 9.0], [1.1, 5.2, 9.1])
+expect is_clearly_above([1.2, 5.3, 9.2], [1.0, 5.0, 9.0])
+expect not is_clearly_above([1.0, 5.0, 9.0], [1.2, 5.3, 9.2])
+expect not is_clearly_above([1.1, 5.2, 9.1], [1.0, 5.0, 9.0])
 expect not is_clearly_above([3.0, 4.0, 9.0], [1.0, 5.0, 9.0])
 expect not is_clearly_above([1.0, 2.0], [1.0, 2.0])
 expect not is_clearly_above([9.0], [1.0])
 
-// These gaps have a standard error of 1, and a mean of 2 or just over.
-expect not is_clearly_above([1.0, 3.0], [0.0, 0.0])
-expect is_clearly_above([1.01, 3.01], [0.0, 0.0])
+// These gaps have a standard error of 1, and a mean just under or just over 12.706.
+expect not is_clearly_above([11.7, 13.7], [0.0, 0.0])
+expect is_clearly_above([11.71, 13.71], [0.0, 0.0])
 
 test "however few the pairs, chance alone puts one side clearly above 1 time in 40" {
   pairs = each(2, 3, 4, 5, 8, 30)

@@ -99,6 +99,18 @@ test "with few worlds, it takes a wider gap to be clearly worse" with scenarios 
   expect_report("--worlds 8 --seed 2 {shape}", eight_worlds)
 }
 
+const bias_zero: [u8] = embed "golden/bias-zero.txt"
+const bias_half: [u8] = embed "golden/bias-half.txt"
+const bias_two: [u8] = embed "golden/bias-two.txt"
+
+test "rankers correct their click rates for the site's own position bias" with scenarios {
+  shape =
+    "--worlds 1 --days 16 --viewers 40 --catalog 20 --uploads 1 --list-size 5 --newcomer-days 4"
+  expect_report("{shape} --position-bias 0", bias_zero)
+  expect_report("{shape} --seed 2 --position-bias 0.50 --drift 0.1", bias_half)
+  expect_report("{shape} --position-bias 2 --drift 0", bias_two)
+}
+
 fn refusal(message: Str) -> CommandResult {
   CommandResult { exit_code: 2, stderr: "feedback-sandbox: {message} (see --help)\n" }
 }

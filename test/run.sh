@@ -33,6 +33,11 @@ for ranker in "0 reserved slots" "8 reserved slots"; do
   below "$(figure report EXPLORATION "$ranker" 4)" "$(figure report EXPLORATION "1 reserved slot" 4)"
 done
 
+# Exploration pays without a position bias too.
+"$PROGRAM" --position-bias 0 > unbiased
+[ "$(figure unbiased SATISFACTION "2 reserved slots" 3)" = 32.4 ]
+grep -q "^  2 reserved slots .* 0 of 8$" unbiased
+
 # Two worlds can rule out very little. With 60 worlds from this seed, 1 slot is best.
 "$PROGRAM" --worlds 2 --seed 6 > few
 grep -qxF "Slot counts that weren't clearly worse: 0, 1, 2, 3, 7, 8, 9." few

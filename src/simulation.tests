@@ -1,3 +1,4 @@
+import ./belief { Belief }
 import ./model
 import ./worlds { Shape }
 
@@ -124,6 +125,30 @@ test "so does a longer run, with the default list and every number of reserved s
   }
 
   for slots in 0..=10 { expect_same_as_model(world, :reserved(slots), rules, usual) }
+}
+
+test "every list adds a look of 1/n^b for its nth slot, from the launch on" (
+  seed: Int,
+  list_size: Few,
+  position_bias: Bias,
+) {
+  rules = Rules { ..usual_rules, list_size }
+  played =
+    run(worlds.invent(shape, seed, 1), each_policy(), rules, Behavior { ..usual, position_bias })
+  per_list = List.filled_by(list_size, slot => 1.0 / F64(slot + 1).pow(position_bias)).sum()
+  expect played.after_launch.videos.sum(tally => tally.looks).is_near(50.0 * per_list, 1e-6)
+  expect played.history.videos.sum(tally => tally.looks).is_near(11.0 * 50.0 * per_list, 1e-6)
+}
+
+test "a video's click rate shows viewers' interest in it, whichever slot it's in" {
+  // Popularity keeps each video in one slot, once the launch is over.
+  var world = worlds.invent(Shape { viewers: 1000, catalog: 3, uploads: 0, days: 30 }, 1, 1)
+  for edit video in world.videos { video.appeal = 0.8 }
+  behavior = Behavior { position_bias: each(0.0, 0.5, 1.0, 2.0), drift: 0.0 }
+  for id, tally in run(world, :popularity, usual_rules, behavior).history.videos {
+    interest = world.tastes.sum(taste => world.videos[id].interest(taste)) / 1000.0
+    expect Belief.new(tally).mean().is_near(interest, 0.03)
+  }
 }
 
 // These two compare whole runs, so they notice a leak by any route, such as a new parameter of a

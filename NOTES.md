@@ -2,17 +2,12 @@
 
 ## Open questions about the spec
 
-SPEC.md is a short brief. These are the readings that were chosen, and each one shapes the results.
-Unless a line says otherwise, its figures are from 40 worlds with the default options.
-
-- **Should rankers know the true position bias?** They don't, since they may see only impressions
-  and clicks, so they always assume 1. With `--position-bias 0`, two reserved slots then lose to
-  popularity (satisfaction 20.9 against 24.4), and luck wins in 34 worlds. If the rankers were told
-  the bias, the slots would score 31.9, and luck would win in none.
+None.
 
 ## Rules that must always hold
 
-1. Rankers see only past impressions and clicks, never hidden appeal.
+1. Beyond its settings, a ranker knows only upload days, impressions and clicks, and never appeal or
+   tastes. The site's position bias is one of its settings.
 2. No list repeats a video.
 3. No list includes a video that isn't uploaded yet.
 4. No video has more clicks than impressions.
@@ -35,8 +30,8 @@ Unless a line says otherwise, its figures are from 40 worlds with the default op
 - The launch catalog is uploaded on day 0, so its videos start as newcomers too. No ranker is in
   charge on that day, and its clicks count in every figure about all clicks, but not in satisfaction.
 - A tie in a ranking goes to the earlier upload. Appeal has nothing to do with that order.
-- A click rate counts an impression in slot n as 1/n of a look, whatever `--position-bias` is, and
-  starts from one click in ten looks.
+- A click rate counts an impression in slot n as 1/n^b of a look, where b is `--position-bias`, on
+  the launch day too. It starts from one click in ten looks.
 - A newcomer may also earn an ordinary slot. If it's drawn for a reserved one, it moves there for
   that list. Reserved slots that have no newcomer go back to the ranking.
 - A click moves the viewer's taste at once, so it counts for the rest of that list. Satisfaction uses

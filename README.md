@@ -39,6 +39,7 @@ can't be written, and 102 if the system refuses more memory.
 - Day 0 is the launch, when the catalog is shown in random lists. Each later day brings new uploads,
   and gives each viewer one ranked list. Rankers learn overnight.
 - The chance of a click is appeal × liking for the topic × attention, which falls down the list.
+  Rankers know how fast it falls, and correct their click rates for it.
 - Each click moves a little of the viewer's interest to that topic, so what's shown comes to be liked.
 
 | Ranker | What it shows |
@@ -53,8 +54,6 @@ The results describe this model, and not a real site. As you read them, keep the
   launch was.
 - Reserved slots differ from popularity in two ways, so compare with the row for 0 reserved slots to
   see what the slots themselves add.
-- The rankers always correct their click rates for a position bias of 1. With another
-  `--position-bias`, their correction is wrong, and that can reverse the report's answers.
 - Even a ranker that knew every appeal would leave some good videos undiscovered, about 12% with the
   default options.
 - A slot count has to be further behind to be clearly worse when there are few worlds, so two or
@@ -81,6 +80,8 @@ Also proved, for every input:
 - Each viewer gets exactly one list on the launch day, and on each day after it.
 - A run's impressions and clicks add up to just those that were recorded as lists were shown. An
   upload starts with none.
+- A recorded impression adds its slot's share of a look, and the shares in a ranker's history come
+  from the run's position bias alone. That the share is 1/n^b is only tested.
 - A study compares popularity, Thompson sampling and the chosen number of reserved slots. Each of
   those, and each step of the sweep, is measured by running that ranker in the same worlds with the
   same settings. Getting the settings from the command line, and the results into the right rows,

@@ -8,16 +8,21 @@ pub type Tally {
   pub readonly uploaded_on: Size,
   pub readonly impressions: Size = 0,
   pub readonly clicks: Size = 0,
-  // The impressions again, but one in the nth slot counts as 1/n. That's the rankers' own rule of
-  // thumb for position bias. They aren't told how far down viewers really look.
+  // The impressions again, but each only counts for the attention that its slot gets.
   pub readonly looks: F64 = 0.0,
 }
   claim @clicks <= @impressions
 
-pub type History { pub readonly today: Size = 0, pub readonly videos: List<Tally> = [] }
+pub type History {
+  // The chance that a viewer looks at each slot. That's the site's position bias, which is one of a
+  // ranker's settings.
+  pub readonly attention: List<F64>,
+  pub readonly today: Size = 0,
+  pub readonly videos: List<Tally> = [],
+}
   claim every video in @videos { video.uploaded_on <= @today }
 
-pub fn History.new() -> History { History {} }
+pub fn History.new(attention: [F64]) -> History { History { attention } }
 
 pub fn History.clicks(self) -> Int { @videos.sum(tally => Int(tally.clicks)) }
 
@@ -41,15 +46,16 @@ pub fn History.upload(edit self) {
 
 // Records one impression. Slot 0 is the top of a list.
 pub fn History.record(edit self, video: VideoId, slot: Size, is_clicked: Bool) {
-  require video < @videos.size
+  require video < @videos.size, slot < @attention.size
   claim @videos[video].impressions == (old @videos)[video].impressions + 1
   claim @videos[video].clicks == (old @videos)[video].clicks + Int(is_clicked)
+  claim identical(@videos[video].looks, (old @videos)[video].looks + @attention[slot])
   claim every other in 0..@videos.size {
     if other != video { identical(@videos[other], (old @videos)[other]) }
   }
 
   edit tally = @videos[video]
   tally.impressions += 1
-  tally.looks += 1.0 / F64(slot + 1)
+  tally.looks += @attention[slot]
   if is_clicked { tally.clicks += 1 }
 }

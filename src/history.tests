@@ -1,5 +1,5 @@
 test "an upload is dated, and starts with nothing" {
-  var history = History.new()
+  var history = History.new([])
   history.upload()
   history.start_next_day()
   history.upload()
@@ -7,7 +7,7 @@ test "an upload is dated, and starts with nothing" {
 }
 
 test "an impression lower down counts as less of a look" {
-  var history = History.new()
+  var history = History.new([1.0, 0.75, 0.5, 0.25])
   history.upload()
   history.upload()
   history.record(1, 0, false)

@@ -24,8 +24,7 @@ data Options {
   list_size: Positive = 10,  // videos in a list
   slots: Count?,  // slots to reserve for newcomers (default: a fifth of the list, rounded up)
   newcomer_days: Positive = 14,  // how long a video is a newcomer
-  // viewers look at slot n with a chance of 1 / n^this; rankers assume 1
-  position_bias: Exponent = 1.0,
+  position_bias: Exponent = 1.0,  // viewers look at slot n with a chance of 1 / n^this
   drift: Fraction = 0.005,  // how much of a viewer's interest each click moves to its topic
 }
   where list_size <= catalog, "--list-size is above --catalog, so a list can't be filled",

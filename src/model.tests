@@ -14,7 +14,9 @@ pub data Day { history: History, tastes: List<Taste>, satisfaction: F64 }
 
 // Returns every day of a run, from the launch on.
 pub fn days(world: World, policy: Policy, rules: Rules, behavior: Behavior) -> List<Day> {
-  var played = List<Day>(), history = History.new(), tastes = world.tastes
+  // An impression in slot n counts as 1/n^b of a look.
+  look_by_slot = List.filled_by(rules.list_size, slot => F64(slot + 1).pow(-behavior.position_bias))
+  var played = List<Day>(), history = History.new(look_by_slot), tastes = world.tastes
   var click_rng = random.new(world.click_seed), ranker_rng = random.new(world.ranker_seed)
   for day in 0..=world.shape.days {
     for video in world.videos {

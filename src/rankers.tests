@@ -10,7 +10,7 @@ fn add_video(edit history: History, impressions: Size, clicks: Size) {
 }
 
 test "popularity ranks by clicks, however many impressions they took" {
-  var history = History.new(), rng = random.new(1)
+  var history = History.new([1.0]), rng = random.new(1)
   add_video(edit history, 5, 5)
   add_video(edit history, 100, 6)
   add_video(edit history, 0, 0)
@@ -19,7 +19,7 @@ test "popularity ranks by clicks, however many impressions they took" {
 }
 
 test "Thompson sampling tries an unknown video, but not one that's known to be poor" {
-  var history = History.new(), rng = random.new(1)
+  var history = History.new([1.0]), rng = random.new(1)
   add_video(edit history, 2000, 400)
   add_video(edit history, 2000, 20)
   add_video(edit history, 0, 0)
@@ -34,7 +34,7 @@ test "Thompson sampling tries an unknown video, but not one that's known to be p
 // Videos 0 to 3 have just stopped being newcomers, and the later ones have better click rates.
 // The others are on their last day as newcomers.
 fn history_with(newcomers: Size) -> History {
-  var history = History.new()
+  var history = History.new([1.0])
   for video in 0..4 { add_video(edit history, 200 - 40 * video, 50 - video) }
   history.start_next_day()
   for _ in 0..newcomers { history.upload() }

@@ -14,14 +14,13 @@ pub type Run {
   pub readonly policy: Policy,
   pub readonly rules: Rules,
   pub readonly history: History,
-  pub readonly after_launch: History = History.new(),
-  pub readonly before_final_quarter: History = History.new(),
+  pub readonly after_launch: History = History.new([]),
+  pub readonly before_final_quarter: History = History.new([]),
   pub readonly tastes: List<Taste>,
   // For each day, the viewers' mean interest in the videos that they looked at.
   pub readonly satisfaction: List<F64> = [],
   // The impressions that each upload had when it stopped being a newcomer.
   pub readonly newcomer_impressions: List<Size> = [],
-  attention: List<F64>,  // by slot
   drift: Fraction,
   click_rng: Rng,
   ranker_rng: Rng,
@@ -96,16 +95,21 @@ pub fn run(world: World, policy: Policy, rules: Rules, behavior: Behavior) -> Ru
     its_rules == rules and its_policy == if history.today == 0 { :random } else { policy }
   }
 
+  // It corrects for the site's own position bias, which says nothing about appeal or tastes.
+  claim before Ranker.new(_, _, history) {
+    history.attention.size == rules.list_size and every slot, chance in history.attention {
+      identical(chance, viewers.attention(slot, behavior.position_bias))
+    }
+  }
+
   var state = Run {
     world,
     policy,
     rules,
-    history: History.new(),
-    tastes: world.tastes,
-    attention: List.filled_by(
-      rules.list_size,
-      slot => viewers.attention(slot, behavior.position_bias),
+    history: History.new(
+      List.filled_by(rules.list_size, slot => viewers.attention(slot, behavior.position_bias))
     ),
+    tastes: world.tastes,
     drift: behavior.drift,
     click_rng: random.new(world.click_seed),
     ranker_rng: random.new(world.ranker_seed),
@@ -203,7 +207,7 @@ fn Run.show(edit self, viewer: Size, list: [VideoId]) -> F64 {
   var expected_clicks = 0.0
   for slot, id in list {
     video = @world.videos[id]
-    chance = @attention[slot] * video.interest(@tastes[viewer])
+    chance = @history.attention[slot] * video.interest(@tastes[viewer])
     expected_clicks += chance
 
     // There's exactly one draw for each slot, which keeps the rankers' luck in step.
@@ -212,7 +216,7 @@ fn Run.show(edit self, viewer: Size, list: [VideoId]) -> F64 {
     if is_clicked { @tastes[viewer].watch(video.topic, @drift) }
   }
 
-  expected_clicks / @attention[..list.size].sum()
+  expected_clicks / @history.attention[..list.size].sum()
 }
 
 // Among the first `size` uploads, a ranker can find as many newcomers as the world really has.

@@ -15,6 +15,8 @@ None.
 6. The comparison is fair and repeatable: every ranker gets the same worlds, and the same options
    give the same report.
 7. The options can all be read from a report, and running with them gives that report again.
+8. No video that's online is left out of a ranking for its place in the catalog, which only breaks
+   ties.
 
 ## Other rules that a user would notice
 

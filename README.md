@@ -103,6 +103,8 @@ Only tested:
   satisfaction and newcomers' trials. The model shares the history, Thompson sampling's draws and
   the arithmetic of tastes, which have their own tests.
 - The measures, including taste shift and luck, match their definitions in small generated worlds.
+- Among 20,000 videos, each ranker shows the best one first wherever it is, and the good videos are
+  found wherever they are.
 - Newcomers get even chances, and appeal, topics, tastes and draws have the right distributions.
 - The margin for "clearly worse" is within 0.005 of Student's t, for 2 to 301 worlds and a few
   counts up to a million. Of two equally good sides, it calls a given one worse 1 time in 40.

@@ -21,6 +21,21 @@ test "a video is good if too few better ones were online to fill a list" (
   }
 }
 
+test "among thousands of videos, the good ones are found wherever they are" (seed: Int) {
+  var world = worlds.invent(Shape { viewers: 0, catalog: 10_000, uploads: 5000, days: 2 }, seed, 1)
+
+  // A cutoff anywhere would lose the last video.
+  world.videos[19_999].appeal = 1.0
+  var expected = List<VideoId>()
+  for day in 0..=2 {
+    online = List.filled_by(10_000 + 5000 * day, id => VideoId(id))
+    best = online.sorted_by(id => -world.videos[id].appeal)
+    expected.extend(best[..5].filter(id => world.videos[id].uploaded_on == day))
+  }
+
+  expect good_videos(world, 5).sorted() == expected.sorted()
+}
+
 // Video 2 is a hit, 3 is a dud, and 4 is a hit from the first day of the final quarter.
 const videos: List<(F64, Size)> = [(0.4, 0), (0.3, 0), (0.8, 1), (0.1, 1), (0.9, 7)]
 

@@ -111,6 +111,15 @@ test "rankers correct their click rates for the site's own position bias" with s
   expect_report("{shape} --position-bias 2 --drift 0", bias_two)
 }
 
+const large_catalog: [u8] = embed "golden/large-catalog.txt"
+
+test "a report on thousands of videos takes all of them into account" with scenarios {
+  expect_report(
+    "--worlds 1 --days 8 --viewers 40 --catalog 4000 --uploads 200 --list-size 5",
+    large_catalog,
+  )
+}
+
 fn refusal(message: Str) -> CommandResult {
   CommandResult { exit_code: 2, stderr: "feedback-sandbox: {message} (see --help)\n" }
 }

@@ -66,3 +66,38 @@ test "a newcomer that leads the ranking isn't shown twice" {
   expect Ranker.new(:reserved(0), rules(3), history).list(edit rng) == [4, 3, 2]
   expect Ranker.new(:reserved(1), rules(3), history).list(edit rng) == [3, 2, 4]
 }
+
+const crowd = 20_000
+
+type Place = Int where 0 <= it < crowd
+
+test "the best video leads the list, wherever it is in a large catalog" (drawn: Place) {
+  // A cutoff anywhere would lose the last video.
+  for place in [drawn, crowd - 1] {
+    var history = History.new([1.0]), rng = random.new(1)
+    for video in 0..crowd {
+      // Only the best has clicks, and none of the others is likely to draw a rate near its own.
+      if video == place {
+        add_video(edit history, 1000, 1000)
+      } else {
+        add_video(edit history, 20, 0)
+      }
+    }
+
+    for policy in [Policy.popularity, Policy.thompson, Policy.reserved(0), Policy.reserved(1)] {
+      expect Ranker.new(policy, rules(2), history).list(edit rng)[0] == place
+    }
+  }
+}
+
+test "with nothing to go by, every part of a large catalog gets its share of the lists" {
+  var history = History.new([1.0]), rng = random.new(1)
+  for _ in 0..crowd { history.upload() }
+  ranker = Ranker.new(each(Policy.random, Policy.thompson, Policy.reserved(20)), rules(20), history)
+  var shown_by_tenth = [0; 10]
+  for _ in 0..50 {
+    for video in ranker.list(edit rng) { shown_by_tenth[10 * video / crowd] += 1 }
+  }
+
+  expect shown_by_tenth.all(shown => 60 < shown < 140)
+}

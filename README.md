@@ -72,7 +72,14 @@ Proved, of every list that a viewer is shown:
 - It adds one impression to each of its videos, and none to any other.
 - Showing it changes nobody else's taste, and changes the viewer's only if they click.
 
-Which videos a ranker chooses for the other slots, and in what order, is only tested.
+Proved of the rankers, however large the catalog:
+
+- Popularity leaves out no video online that has more clicks than one it shows.
+- The ranking that fills the unreserved slots leaves out none with a better click rate.
+- Thompson sampling draws once from each video's own record, and leaves out none with a better draw.
+
+The last two assume that rates and draws are numbers, and not NaN. That, their arithmetic, the order
+within a list, and which of the ranking's videos make way for newcomers, are only tested.
 
 Also proved, for every input:
 

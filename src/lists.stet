@@ -6,18 +6,54 @@ pub spec fn is_valid(list: [VideoId], online: Int) -> Bool {
   list.all_distinct(video => video) and every video in list { video < online }
 }
 
+// True if no video that's left out of the list has a higher score than one that's in it. Scores
+// have no order if one is NaN.
+pub spec fn has_best(list: [VideoId], scores: [F64]) -> Bool {
+  scores.any(score => score.is_nan()) or every other, score in scores {
+    list.has(other) or every video in list { video < scores.size and scores[video] >= score }
+  }
+}
+
 // Returns the videos with the highest scores, best first. A tie goes to the earlier upload.
 pub fn top(scores: [F64], size: Size) -> List<VideoId> {
   claim is_valid(result, scores.size)
   claim result.size == min(size, scores.size)
+  claim has_best(result, scores)
 
+  spec are_numbers = scores.all(score => not score.is_nan())
   var best = List<VideoId>()
   for video, score in scores {
+    invariant is_valid(best, video) and best.size == min(size, video)
+    invariant if are_numbers {
+      every lower in 0..best.size {
+        every higher in 0..lower { scores[best[higher]] >= scores[best[lower]] }
+      }
+    }
+
+    invariant if are_numbers and size > 0 {
+      every other in 0..video {
+        best.has(other) or (best.size == size and scores[best[size - 1]] >= scores[other])
+      }
+    }
+
     var slot = best.size
-    while slot > 0 and scores[best[slot - 1]] < score { slot -= 1 }
+    while slot > 0 and scores[best[slot - 1]] < score {
+      invariant every lower in slot..best.size { scores[best[lower]] < score }
+
+      slot -= 1
+    }
+
     if slot < size {
+      spec before = best
       best.insert(slot, video)
       best.truncate(size)
+      prove best[slot] == video
+      prove every at in 0..slot { best[at] == before[at] }
+      prove every at in slot..min(before.size, size - 1) { best[at + 1] == before[at] }
+      prove every at in 0..min(before.size, size - 1) { best.has(before[at]) }
+      prove if are_numbers and before.size == size {
+        scores[best[size - 1]] >= scores[before[size - 1]]
+      }
     }
   }
 

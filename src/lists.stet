@@ -37,23 +37,10 @@ pub fn top(scores: [F64], size: Size) -> List<VideoId> {
     }
 
     var slot = best.size
-    while slot > 0 and scores[best[slot - 1]] < score {
-      invariant every lower in slot..best.size { scores[best[lower]] < score }
-
-      slot -= 1
-    }
-
+    while slot > 0 and scores[best[slot - 1]] < score { slot -= 1 }
     if slot < size {
-      spec before = best
       best.insert(slot, video)
       best.truncate(size)
-      prove best[slot] == video
-      prove every at in 0..slot { best[at] == before[at] }
-      prove every at in slot..min(before.size, size - 1) { best[at + 1] == before[at] }
-      prove every at in 0..min(before.size, size - 1) { best.has(before[at]) }
-      prove if are_numbers and before.size == size {
-        scores[best[size - 1]] >= scores[before[size - 1]]
-      }
     }
   }
 

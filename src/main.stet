@@ -24,8 +24,11 @@ data Options {
   list_size: Positive = 10,  // videos in a list
   slots: Count?,  // slots to reserve for newcomers (default: a fifth of the list, rounded up)
   newcomer_days: Positive = 14,  // how long a video is a newcomer
+  // keep a newcomer out of the reserved slots on any day when its clicks are well short of what
+  // the last click rate in a full list would have given it
+  drop_weak: Bool = false,
   position_bias: Exponent = 1.0,  // viewers look at slot n with a chance of 1 / n^this
-  drift: Fraction = 0.005,  // how much of a viewer's interest each click moves to its topic
+  drift: Fraction = 0.005,        // how much of a viewer's interest each click moves to its topic
 }
   where list_size <= catalog, "--list-size is above --catalog, so a list can't be filled",
     (slots else 0) <= list_size, "--slots is above --list-size"
@@ -37,7 +40,7 @@ fn Options.plan(self) -> Plan {
     worlds: @worlds,
     seed: @seed,
     shape: Shape { viewers: @viewers, catalog: @catalog, uploads: @uploads, days: @days },
-    rules: Rules { list_size: @list_size, newcomer_days: @newcomer_days },
+    rules: Rules { list_size: @list_size, newcomer_days: @newcomer_days, drops_weak: @drop_weak },
     behavior: Behavior { position_bias: @position_bias, drift: @drift },
     slots: @slots else @list_size.ceil_div(5),
   }

@@ -120,6 +120,16 @@ test "a report on thousands of videos takes all of them into account" with scena
   )
 }
 
+const weak_dropped: [u8] = embed "golden/drop-weak.txt"
+
+test "--drop-weak applies to every number of reserved slots, and adds no section" with scenarios {
+  expect_report(
+    "--worlds 3 --seed 3 --days 12 --viewers 80 --catalog 10 --uploads 2 --list-size 4"
+      + " --newcomer-days 6 --drop-weak",
+    weak_dropped,
+  )
+}
+
 fn refusal(message: Str) -> CommandResult {
   CommandResult { exit_code: 2, stderr: "feedback-sandbox: {message} (see --help)\n" }
 }
@@ -147,6 +157,7 @@ test "each option reaches the plan" {
     list_size: 17,
     slots: 8,
     newcomer_days: 9,
+    drop_weak: true,
     position_bias: 0.5,
     drift: 0.25,
   }
@@ -155,7 +166,7 @@ test "each option reaches the plan" {
     worlds: 1,
     seed: 2,
     shape: Shape { days: 3, viewers: 4, catalog: 50, uploads: 6 },
-    rules: Rules { list_size: 17, newcomer_days: 9 },
+    rules: Rules { list_size: 17, newcomer_days: 9, drops_weak: true },
     behavior: Behavior { position_bias: 0.5, drift: 0.25 },
     slots: 8,
   }
@@ -166,6 +177,7 @@ type Few = Int where 1 <= it <= 5
 test "odd little worlds get a whole report, with no broken figures" (
   seed: Int,
   counts: [Few; 8],
+  drop_weak: Bool,
   position_bias: Exponent,
   drift: Fraction,
 ) {
@@ -180,6 +192,7 @@ test "odd little worlds get a whole report, with no broken figures" (
     list_size,
     slots: slots % (list_size + 1),
     newcomer_days,
+    drop_weak,
     position_bias,
     drift,
   }
@@ -223,6 +236,7 @@ fn arguments_in(printed: Str) -> List<Text> {
     }
   }
 
+  if printed.contains("Weak newcomers are dropped") { arguments.push("--drop-weak") }
   arguments
 }
 

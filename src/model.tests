@@ -62,9 +62,17 @@ fn list_for(policy: Policy, rules: Rules, history: History, edit rng: Rng) -> Li
   :reserved(slots) = policy else return copy ranking.first_items(rules.list_size)
 
   // The day of a video's upload is its first day as a newcomer.
-  newcomers = online.filter(
+  var newcomers = online.filter(
     video => history.today - history.videos[video].uploaded_on + 1 <= rules.newcomer_days
   )
+  if rules.drops_weak {
+    bar = scores[ranking[rules.list_size - 1]]
+    newcomers.retain(video => {
+      e = history.videos[video].looks * bar
+      F64(history.videos[video].clicks) >= e - e.sqrt()
+    })
+  }
+
   picks = rng.sample(newcomers, slots)
   others = ranking.filter(video => not picks.has(video))
   copy others.first_items(rules.list_size - picks.size) + picks

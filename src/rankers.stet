@@ -10,7 +10,11 @@ pub type Policy =
   | thompson  // the best click rates, drawn afresh for each visit from what's plausible
   | reserved(slots: Size)  // the best click rates, and then this many newcomers
 
-pub data Rules { list_size: Size, newcomer_days: Size }
+pub data Rules {
+  list_size: Size,
+  newcomer_days: Size,
+  drops_weak: Bool = false,  // whether a weak newcomer is kept out of the reserved slots
+}
 
 // Makes one day's lists, from the history as it stood that morning.
 pub type Ranker {
@@ -18,8 +22,8 @@ pub type Ranker {
   pub readonly rules: Rules,
   pub readonly history: History,
   beliefs: List<Belief>,
-  chart: List<VideoId>,  // the best videos, with no exploration
-  newcomers: List<VideoId>,
+  pub readonly chart: List<VideoId>,  // the best videos, with no exploration
+  newcomers: List<VideoId>,           // those that are eligible, in upload order
 }
   claim @beliefs.size == @history.videos.size
   claim every video, belief in @beliefs { identical(belief, Belief.new(@history.videos[video])) }
@@ -27,11 +31,27 @@ pub type Ranker {
   claim @chart.size == min(@rules.list_size, @history.videos.size)
   claim has_best_scores(@chart, @policy, @history)
   claim lists.is_valid(@newcomers, @history.videos.size)
-  claim @newcomers.size == @history.videos.count(tally => is_eligible(tally, @history, @rules))
-  claim every video in @newcomers { is_eligible(@history.videos[video], @history, @rules) }
+  claim @newcomers.size == @count_eligible()
+  claim every video in @newcomers { @is_eligible(video) }
 
-pub spec fn is_eligible(tally: Tally, history: History, rules: Rules) -> Bool {
-  tally.uploaded_on <= history.today < tally.uploaded_on + rules.newcomer_days
+pub spec fn Ranker.is_eligible(self, video: Int) -> Bool {
+  @history.videos.get(video) is some(tally)
+    and tally.uploaded_on <= @history.today < tally.uploaded_on + @rules.newcomer_days
+    and not (@rules.drops_weak and @finds_weak(video))
+}
+
+pub spec fn Ranker.count_eligible(self) -> Int {
+  range_list(0, @history.videos.size).count(video => @is_eligible(video))
+}
+
+// True if a video's clicks are fewer than E − √E, where E is its looks times the click rate of the
+// last video in the chart.
+pub spec fn Ranker.finds_weak(self, video: Int) -> Bool {
+  tally = @history.videos.get(video) else return false
+  last_video = @chart.last() else return false
+  last_tally = @history.videos.get(last_video) else return false
+  e = tally.looks * Belief.new(last_tally).mean()
+  F64(tally.clicks) < e - e.sqrt()
 }
 
 // True if no video online is left out of the list for one with fewer clicks, or a lower click rate.
@@ -52,12 +72,23 @@ pub fn Ranker.new(policy: Policy, rules: Rules, history: History) -> Ranker {
     :random | :thompson | :reserved(_) => beliefs.map(belief => belief.mean())
   }
 
+  chart = lists.top(scores, rules.list_size)
   var newcomers = List<VideoId>()
   for video, tally in history.videos {
-    if history.today - tally.uploaded_on < rules.newcomer_days { newcomers.push(video) }
+    is_young = history.today - tally.uploaded_on < rules.newcomer_days
+    is_dropped =
+      rules.drops_weak and chart.last() is some(lowest) and is_weak(tally, beliefs[lowest].mean())
+    if is_young and not is_dropped { newcomers.push(video) }
   }
 
-  Ranker { policy, rules, history, beliefs, chart: lists.top(scores, rules.list_size), newcomers }
+  Ranker { policy, rules, history, beliefs, chart, newcomers }
+}
+
+// True if a video is more than a standard deviation short of the clicks that a rate of `bar` would
+// have given it. This goes by its real record, with no prior, so an untried video is never weak.
+fn is_weak(tally: Tally, bar: F64) -> Bool {
+  expected = tally.looks * bar
+  F64(tally.clicks) < expected - expected.sqrt()
 }
 
 // Returns the list for one visit.
@@ -65,11 +96,10 @@ pub fn Ranker.list(self, edit rng: Rng) -> List<VideoId> {
   claim lists.is_valid(result, @history.videos.size)
   claim result.size == min(@rules.list_size, @history.videos.size)
 
-  // The last slots all go to newcomers, as far as there are newcomers to fill them.
+  // The last slots all go to newcomers, as far as there are eligible ones to fill them.
   claim if @policy is :reserved(slots) {
-    eligible = @history.videos.count(tally => is_eligible(tally, @history, @rules))
-    every slot in result.size - min(min(slots, result.size), eligible)..result.size {
-      is_eligible(@history.videos[result[slot]], @history, @rules)
+    every slot in result.size - min(min(slots, result.size), @count_eligible())..result.size {
+      @is_eligible(result[slot])
     }
   }
 

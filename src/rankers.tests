@@ -67,6 +67,46 @@ test "a newcomer that leads the ranking isn't shown twice" {
   expect Ranker.new(:reserved(1), rules(3), history).list(edit rng) == [3, 2, 4]
 }
 
+fn dropping(list_size: Size) -> Rules { Rules { ..rules(list_size), drops_weak: true } }
+
+// Videos 0 and 1 are too old to be newcomers. Their click rates are exactly 1/2 and 1/4.
+fn history_with_bar() -> History {
+  var history = History.new([1.0])
+  add_video(edit history, 90, 49)
+  add_video(edit history, 90, 24)
+  history.start_next_day()
+  history.start_next_day()
+  history
+}
+
+test "a newcomer is weak below E − √E clicks, by its real record and the last rate in a list" {
+  // E is a quarter of the looks, so E − √E is 0 for 4 looks, 2 for 16 and 90 for 400.
+  (looks, clicks, is_kept) = each(
+    (0, 0, true),
+    (4, 0, true),
+    (5, 0, false),
+    (16, 1, false),
+    (16, 2, true),
+    (400, 89, false),
+    (400, 90, true),
+  )
+  var history = history_with_bar(), rng = random.new(1)
+  add_video(edit history, looks, clicks)
+  expect Ranker.new(:reserved(1), dropping(2), history).list(edit rng)
+    == [0, if is_kept { 2 } else { 1 }]
+  expect Ranker.new(:reserved(1), rules(2), history).list(edit rng) == [0, 2]
+}
+
+test "a weak newcomer comes back when the bar falls" {
+  var history = history_with_bar(), rng = random.new(1)
+  add_video(edit history, 16, 1)
+  expect Ranker.new(:reserved(1), dropping(2), history).list(edit rng) == [0, 1]
+
+  for _ in 0..100 { history.record(1, 0, false) }
+  history.start_next_day()
+  expect Ranker.new(:reserved(1), dropping(2), history).list(edit rng) == [0, 2]
+}
+
 const crowd = 20_000
 
 type Place = Int where 0 <= it < crowd

@@ -21,12 +21,14 @@ pub fn text(study: Study) -> Text {
 
 fn introduction(plan: Plan) -> Text {
   shape = plan.shape
+  var trial_rules = ""
+  if plan.rules.drops_weak { trial_rules.add("Weak newcomers are dropped\n") }
   """
     Recommendation feedback sandbox
     {counted(plan.worlds, "world")} from seed {plan.seed}, {counted(shape.days, "day")}, {counted(shape.viewers, "viewer")}, lists of {plan.rules.list_size}
     {counted(shape.catalog, "video")} at the launch, then {counted(shape.uploads, "upload")} a day
     Position bias {plan.behavior.position_bias}, drift {plan.behavior.drift}
-    Figures are means over the worlds, ± one standard error.
+    {trial_rules}Figures are means over the worlds, ± one standard error.
 
     """
 }

@@ -4,7 +4,7 @@ import ./history { History, VideoId }
 import ./lists
 import ./rankers { Policy, Ranker, Rules }
 import ./viewers { Fraction, Taste }
-import ./worlds { Video, World }
+import ./worlds { World }
 
 pub data Behavior { position_bias: F64, drift: Fraction }
 
@@ -48,18 +48,20 @@ spec fn Run.is_up_to_date(self) -> Bool {
   }
 }
 
-// This goes by the world's dates and the run's rules, and not by anything that a ranker was told.
-spec fn is_newcomer(video: Video, today: Size, rules: Rules) -> Bool {
-  video.uploaded_on <= today < video.uploaded_on + rules.newcomer_days
+// This goes by the world's dates and the run's rules, and not by those that the ranker was told.
+spec fn Run.is_eligible(self, id: Int, ranker: Ranker) -> Bool {
+  @world.videos.get(id) is some(video)
+    and video.uploaded_on <= @history.today < video.uploaded_on + @rules.newcomer_days
+    and not (@rules.drops_weak and ranker.finds_weak(id))
 }
 
-// True if the list's reserved slots all have newcomers, as far as there are newcomers to fill them.
-spec fn Run.keeps_reserved_slots(self, list: [VideoId]) -> Bool {
+// True if the list's reserved slots all have eligible newcomers, as far as there are any to fill
+// them. The ranker is as it was just before it made the list.
+spec fn Run.keeps_reserved_slots(self, list: [VideoId], ranker: Ranker) -> Bool {
   :reserved(slots) = @policy else return true
-  newcomers = @world.videos.count(video => is_newcomer(video, @history.today, @rules))
-  every slot in list.size - min(min(slots, list.size), newcomers)..list.size {
-    list[slot] < @world.videos.size
-      and is_newcomer(@world.videos[list[slot]], @history.today, @rules)
+  eligible = range_list(0, @world.videos.size).count(id => @is_eligible(id, ranker))
+  every slot in list.size - min(min(slots, list.size), eligible)..list.size {
+    @is_eligible(list[slot], ranker)
   }
 }
 
@@ -145,12 +147,24 @@ fn Run.play_day(edit self) {
     viewer == Run.show.calls.size and last Ranker.list returned ranked and ranked == list
   }
 
+  // After the launch, which has no reserved slots, each list keeps them.
+  claim before Run.show(shown, _, list) {
+    last Ranker.list(ranker, _) returned _
+      and (shown.history.today == 0 or shown.keeps_reserved_slots(list, ranker))
+  }
+
+  // All day, the ranker goes by the history as it stood before the first list.
+  claim Ranker.new.calls.size == 1
+  claim before Run.show(shown, viewer, _) {
+    last Ranker.list(ranker, _) returned _
+      and (viewer > 0 or identical(ranker.history, shown.history))
+  }
+
   while @world.videos.get(@history.videos.size) is some(next)
       and next.uploaded_on <= @history.today {
     @history.upload()
   }
 
-  proof newcomer_counts_agree(self, @world.videos.size)
   ranker = Ranker.new(if @history.today == 0 { :random } else { @policy }, @rules, @history)
   var total = 0.0
   for viewer in 0..@tastes.size {
@@ -174,7 +188,6 @@ fn Run.show(edit self, viewer: Size, list: [VideoId]) -> F64 {
   proved require every video in list { @world.videos[video].uploaded_on <= @history.today }
   proved require @is_up_to_date()
   proved require list.size == min(@rules.list_size, @history.videos.size)
-  proved require @keeps_reserved_slots(list)
   claim @history.videos.size == (old @history).videos.size
   claim @history.today == (old @history).today
 
@@ -217,16 +230,4 @@ fn Run.show(edit self, viewer: Size, list: [VideoId]) -> F64 {
   }
 
   expected_clicks / @history.attention[..list.size].sum()
-}
-
-// Among the first `size` uploads, a ranker can find as many newcomers as the world really has.
-proof fn newcomer_counts_agree(state: Run, size: Int) {
-  require state.is_up_to_date() and 0 <= size <= state.world.videos.size
-  claim state.world.videos[..size].count(
-    video => is_newcomer(video, state.history.today, state.rules)
-  )
-    == state.history.videos.first_items(size)
-      .count(tally => rankers.is_eligible(tally, state.history, state.rules))
-
-  if size > 0 { newcomer_counts_agree(state, size - 1) }
 }

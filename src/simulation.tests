@@ -104,6 +104,7 @@ test "little worlds play out as in the plain model" (
   counts: [Few; 7],
   position_bias: Bias,
   drift: Fraction,
+  drops_weak: Bool,
 ) {
   [audience, spare, uploads, days, list_size, slots, newcomer_days] = counts
   little = Shape { viewers: audience, catalog: list_size + spare - 1, uploads: uploads - 1, days }
@@ -111,7 +112,7 @@ test "little worlds play out as in the plain model" (
     expect_same_as_model(
       worlds.invent(little, seed, 1),
       policy,
-      Rules { list_size, newcomer_days },
+      Rules { list_size, newcomer_days, drops_weak },
       Behavior { position_bias, drift },
     )
   }
@@ -125,6 +126,23 @@ test "so does a longer run, with the default list and every number of reserved s
   }
 
   for slots in 0..=10 { expect_same_as_model(world, :reserved(slots), rules, usual) }
+}
+
+test "so does a run with enough looks for newcomers to be dropped, and to come back" {
+  world = worlds.invent(Shape { viewers: 60, catalog: 10, uploads: 2, days: 12 }, each(1..4), 1)
+  rules = Rules { list_size: 4, newcomer_days: 6, drops_weak: true }
+  for slots in 0..=4 { expect_same_as_model(world, :reserved(slots), rules, usual) }
+  expect run(world, :reserved(2), rules, usual).history
+    != run(world, :reserved(2), Rules { ..rules, drops_weak: false }, usual).history
+}
+
+test "a newcomer that nobody clicks is dropped after a day, and not shown for all its days" {
+  var world = worlds.invent(Shape { viewers: 400, catalog: 3, uploads: 0, days: 12 }, 1, 1)
+  for edit video in world.videos { video.appeal = 0.9 }
+  world.videos.push(worlds.Video { appeal: 0.0, topic: 0, uploaded_on: 6 })
+  (drops_weak, days_shown) = each((true, 1), (false, 5))
+  played = run(world, :reserved(1), Rules { list_size: 3, newcomer_days: 5, drops_weak }, usual)
+  expect played.history.videos[3].impressions == 400 * days_shown
 }
 
 test "every list adds a look of 1/n^b for its nth slot, from the launch on" (

@@ -24,6 +24,8 @@ data Options {
   list_size: Positive = 10,  // videos in a list
   slots: Count?,  // slots to reserve for newcomers (default: a fifth of the list, rounded up)
   newcomer_days: Positive = 14,  // how long a video is a newcomer
+  // how many times a video may be drawn for a reserved slot, over all days (default: no limit)
+  budget: Count? = none,
   // keep a newcomer out of the reserved slots on any day when its clicks are well short of what
   // the last click rate in a full list would have given it
   drop_weak: Bool = false,
@@ -40,7 +42,12 @@ fn Options.plan(self) -> Plan {
     worlds: @worlds,
     seed: @seed,
     shape: Shape { viewers: @viewers, catalog: @catalog, uploads: @uploads, days: @days },
-    rules: Rules { list_size: @list_size, newcomer_days: @newcomer_days, drops_weak: @drop_weak },
+    rules: Rules {
+      list_size: @list_size,
+      newcomer_days: @newcomer_days,
+      budget: @budget,
+      drops_weak: @drop_weak,
+    },
     behavior: Behavior { position_bias: @position_bias, drift: @drift },
     slots: @slots else @list_size.ceil_div(5),
   }

@@ -81,6 +81,20 @@ test "the heading gives the position bias and the drift, in the fewest digits" w
   })
 }
 
+test "the heading then has a line for a budget, and one for dropping weak newcomers"
+    with scenarios {
+  (options, lines) = each(
+    ("--budget 1", "A video's budget is 1 turn in the reserved slots"),
+    (
+      "--drop-weak --budget 1000000000",
+      "A video's budget is 1,000,000,000 turns in the reserved slots\nWeak newcomers are dropped",
+    ),
+  )
+  with_tool(() => {
+    expect run_command("{small} {options}").stdout.contains("0.005\n{lines}\nFigures are means")
+  })
+}
+
 // The reports in golden/ came from the project's owner, and not from this program.
 fn expect_report(options: Str, expected: [u8]) {
   with_tool(() => {
@@ -140,6 +154,10 @@ test "options that make no sense are refused" with scenarios {
     expect run_command("--uploads -1") == refusal("--uploads must be 0 to 1000000000")
     expect run_command("--drift 1.5") == refusal("--drift: has to be from 0 to 1")
     expect run_command("--position-bias -1") == refusal("--position-bias: can't be negative")
+    for budget in ["-1", "1000000001"] {
+      expect run_command("--budget {budget}") == refusal("--budget must be 0 to 1000000000")
+    }
+
     expect run_command("--slots 11") == refusal("--slots is above --list-size")
     expect run_command("--catalog 9")
       == refusal("--list-size is above --catalog, so a list can't be filled")
@@ -157,6 +175,7 @@ test "each option reaches the plan" {
     list_size: 17,
     slots: 8,
     newcomer_days: 9,
+    budget: 10,
     drop_weak: true,
     position_bias: 0.5,
     drift: 0.25,
@@ -166,7 +185,7 @@ test "each option reaches the plan" {
     worlds: 1,
     seed: 2,
     shape: Shape { days: 3, viewers: 4, catalog: 50, uploads: 6 },
-    rules: Rules { list_size: 17, newcomer_days: 9, drops_weak: true },
+    rules: Rules { list_size: 17, newcomer_days: 9, budget: 10, drops_weak: true },
     behavior: Behavior { position_bias: 0.5, drift: 0.25 },
     slots: 8,
   }
@@ -177,6 +196,7 @@ type Few = Int where 1 <= it <= 5
 test "odd little worlds get a whole report, with no broken figures" (
   seed: Int,
   counts: [Few; 8],
+  budget: Count?,
   drop_weak: Bool,
   position_bias: Exponent,
   drift: Fraction,
@@ -192,6 +212,7 @@ test "odd little worlds get a whole report, with no broken figures" (
     list_size,
     slots: slots % (list_size + 1),
     newcomer_days,
+    budget,
     drop_weak,
     position_bias,
     drift,
@@ -221,11 +242,14 @@ fn arguments_in(printed: Str) -> List<Text> {
     ("--newcomer-days", "in its first "),
     ("--position-bias", "Position bias "),
     ("--drift", "drift "),
+    ("--budget", "budget is "),
   ]
 
+  // The heading's line about a budget speaks of reserved slots without counting them.
+  counts = printed.replace(" in the reserved slots", "")
   var arguments = List<Text>()
   for (option, ending) in endings {
-    if printed.cut_text(ending) is (before, some(_)) and before.words().last() is some(value) {
+    if counts.cut_text(ending) is (before, some(_)) and before.words().last() is some(value) {
       arguments.append([copy option, value.replace(",", "")])
     }
   }

@@ -10,7 +10,7 @@ import ./viewers { Taste }
 import ./worlds { World }
 
 // How things stand at the end of a day.
-pub data Day { history: History, tastes: List<Taste>, satisfaction: F64 }
+pub data Day { history: History, tastes: List<Taste>, satisfaction: F64, turns: List<Size> }
 
 // Returns every day of a run, from the launch on.
 pub fn days(world: World, policy: Policy, rules: Rules, behavior: Behavior) -> List<Day> {
@@ -18,6 +18,7 @@ pub fn days(world: World, policy: Policy, rules: Rules, behavior: Behavior) -> L
   look_by_slot = List.filled_by(rules.list_size, slot => F64(slot + 1).pow(-behavior.position_bias))
   var played = List<Day>(), history = History.new(look_by_slot), tastes = world.tastes
   var click_rng = random.new(world.click_seed), ranker_rng = random.new(world.ranker_seed)
+  var drawn = List<VideoId>()  // has an item for each turn
   for day in 0..=world.shape.days {
     for video in world.videos {
       if video.uploaded_on == day { history.upload() }
@@ -26,7 +27,13 @@ pub fn days(world: World, policy: Policy, rules: Rules, behavior: Behavior) -> L
     morning = history
     var satisfaction = 0.0
     for edit taste in tastes {
-      list = list_for(if day == 0 { :random } else { policy }, rules, morning, edit ranker_rng)
+      list = list_for(
+        if day == 0 { :random } else { policy },
+        rules,
+        morning,
+        edit drawn,
+        edit ranker_rng,
+      )
       var looks = 0.0, interest = 0.0
       for slot, id in list {
         video = world.videos[id]
@@ -42,14 +49,21 @@ pub fn days(world: World, policy: Policy, rules: Rules, behavior: Behavior) -> L
       satisfaction += interest / looks
     }
 
-    played.push(Day { history, tastes, satisfaction: satisfaction / F64(tastes.size) })
+    turns = List.filled_by(history.videos.size, video => Size(drawn.count(other => other == video)))
+    played.push(Day { history, tastes, satisfaction: satisfaction / F64(tastes.size), turns })
     history.start_next_day()
   }
 
   played
 }
 
-fn list_for(policy: Policy, rules: Rules, history: History, edit rng: Rng) -> List<VideoId> {
+fn list_for(
+  policy: Policy,
+  rules: Rules,
+  history: History,
+  edit drawn: List<VideoId>,
+  edit rng: Rng,
+) -> List<VideoId> {
   scores = history.videos.map(tally => match policy {
     :random => rng.float()
     :popularity => F64(tally.clicks)
@@ -65,6 +79,10 @@ fn list_for(policy: Policy, rules: Rules, history: History, edit rng: Rng) -> Li
   var newcomers = online.filter(
     video => history.today - history.videos[video].uploaded_on + 1 <= rules.newcomer_days
   )
+  if rules.budget is some(budget) {
+    newcomers.retain(video => drawn.count(other => other == video) < budget)
+  }
+
   if rules.drops_weak {
     bar = scores[ranking[rules.list_size - 1]]
     newcomers.retain(video => {
@@ -74,6 +92,7 @@ fn list_for(policy: Policy, rules: Rules, history: History, edit rng: Rng) -> Li
   }
 
   picks = rng.sample(newcomers, slots)
+  drawn.extend(picks)
   others = ranking.filter(video => not picks.has(video))
   copy others.first_items(rules.list_size - picks.size) + picks
 }

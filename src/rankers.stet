@@ -1,4 +1,5 @@
-// The rankers. They're given a History and random numbers, and nothing else.
+// The rankers. They're given a History, the turns that they gave and random numbers, and nothing
+// else. A video takes a turn when it's drawn for a reserved slot in one list.
 import random { Rng }
 import ./belief { Belief }
 import ./history { History, Tally, VideoId }
@@ -13,19 +14,23 @@ pub type Policy =
 pub data Rules {
   list_size: Size,
   newcomer_days: Size,
+  budget: Size? = none,      // the most turns that a video may have, over all days
   drops_weak: Bool = false,  // whether a weak newcomer is kept out of the reserved slots
 }
+
+fn Rules.allows_another(self, turns: Size) -> Bool { @budget is not some(budget) or turns < budget }
 
 // Makes one day's lists, from the history as it stood that morning.
 pub type Ranker {
   pub readonly policy: Policy,
   pub readonly rules: Rules,
   pub readonly history: History,
+  pub readonly turns: List<Size>,  // each video's so far, including today's
   beliefs: List<Belief>,
   pub readonly chart: List<VideoId>,  // the best videos, with no exploration
-  newcomers: List<VideoId>,           // those that are eligible, in upload order
+  newcomers: List<VideoId>,           // those that are eligible for the next list, in upload order
 }
-  claim @beliefs.size == @history.videos.size
+  claim @turns.size == @history.videos.size and @beliefs.size == @history.videos.size
   claim every video, belief in @beliefs { identical(belief, Belief.new(@history.videos[video])) }
   claim lists.is_valid(@chart, @history.videos.size)
   claim @chart.size == min(@rules.list_size, @history.videos.size)
@@ -37,7 +42,13 @@ pub type Ranker {
 pub spec fn Ranker.is_eligible(self, video: Int) -> Bool {
   @history.videos.get(video) is some(tally)
     and tally.uploaded_on <= @history.today < tally.uploaded_on + @rules.newcomer_days
+    and @has_turns_left(video, @rules.budget)
     and not (@rules.drops_weak and @finds_weak(video))
+}
+
+pub spec fn Ranker.has_turns_left(self, video: Int, budget: Size?) -> Bool {
+  most = budget else return true
+  @turns.get(video) is some(taken) and taken < most
 }
 
 pub spec fn Ranker.count_eligible(self) -> Int {
@@ -63,9 +74,17 @@ spec fn has_best_scores(list: [VideoId], policy: Policy, history: History) -> Bo
   }
 }
 
-pub fn Ranker.new(policy: Policy, rules: Rules, history: History) -> Ranker {
+// `turns` has the turns from earlier days. The videos that were uploaded since then have had none.
+pub fn Ranker.new(
+  policy: Policy,
+  rules: Rules,
+  history: History,
+  take turns: List<Size> = [],
+) -> Ranker {
+  require turns.size <= history.videos.size
   claim result.policy == policy and result.rules == rules and identical(result.history, history)
 
+  turns.grow_to(history.videos.size, 0)
   beliefs = history.videos.map(tally => Belief.new(tally))
   scores = match policy {
     :popularity => history.videos.map(tally => F64(tally.clicks))
@@ -78,10 +97,10 @@ pub fn Ranker.new(policy: Policy, rules: Rules, history: History) -> Ranker {
     is_young = history.today - tally.uploaded_on < rules.newcomer_days
     is_dropped =
       rules.drops_weak and chart.last() is some(lowest) and is_weak(tally, beliefs[lowest].mean())
-    if is_young and not is_dropped { newcomers.push(video) }
+    if is_young and rules.allows_another(turns[video]) and not is_dropped { newcomers.push(video) }
   }
 
-  Ranker { policy, rules, history, beliefs, chart, newcomers }
+  Ranker { policy, rules, history, turns, beliefs, chart, newcomers }
 }
 
 // True if a video is more than a standard deviation short of the clicks that a rate of `bar` would
@@ -92,14 +111,15 @@ fn is_weak(tally: Tally, bar: F64) -> Bool {
 }
 
 // Returns the list for one visit.
-pub fn Ranker.list(self, edit rng: Rng) -> List<VideoId> {
+pub fn Ranker.list(edit self, edit rng: Rng) -> List<VideoId> {
   claim lists.is_valid(result, @history.videos.size)
   claim result.size == min(@rules.list_size, @history.videos.size)
 
   // The last slots all go to newcomers, as far as there are eligible ones to fill them.
   claim if @policy is :reserved(slots) {
-    every slot in result.size - min(min(slots, result.size), @count_eligible())..result.size {
-      @is_eligible(result[slot])
+    every slot in result.size - min(min(slots, result.size), (old self).count_eligible())
+        ..result.size {
+      (old self).is_eligible(result[slot])
     }
   }
 
@@ -119,7 +139,21 @@ pub fn Ranker.list(self, edit rng: Rng) -> List<VideoId> {
     :random => lists.top(@beliefs.map(_ => rng.float()), @rules.list_size)
     :popularity => @chart
     :thompson => lists.top(@draws(edit rng), @rules.list_size)
-    :reserved(slots) => lists.end_with(@chart, rng.sample(@newcomers, min(slots, @chart.size)))
+    :reserved(slots) => {
+      picks = rng.sample(@newcomers, min(slots, @chart.size))
+      @give_turns(picks)
+      lists.end_with(@chart, picks)
+    }
+  }
+}
+
+// Counts one list's turns. A video that has had its last isn't eligible for the very next list.
+fn Ranker.give_turns(edit self, picks: [VideoId]) {
+  for video in picks { @turns[video] += 1 }
+
+  // There may be a whole catalog of newcomers, so they're only gone through when one has to leave.
+  if picks.any(video => not @rules.allows_another(@turns[video])) {
+    @newcomers.retain(video => @rules.allows_another(@turns[video]))
   }
 }
 

@@ -23,7 +23,7 @@ test "Thompson sampling tries an unknown video, but not one that's known to be p
   add_video(edit history, 2000, 400)
   add_video(edit history, 2000, 20)
   add_video(edit history, 0, 0)
-  ranker = Ranker.new(:thompson, rules(1), history)
+  var ranker = Ranker.new(:thompson, rules(1), history)
   firsts = List.filled_by(2000, _ => ranker.list(edit rng)[0])
   expect not firsts.has(1)
 
@@ -44,7 +44,7 @@ fn history_with(newcomers: Size) -> History {
 
 test "reserved slots are shared evenly by newcomers, below the best click rates" {
   var rng = random.new(1)
-  ranker = Ranker.new(:reserved(2), rules(4), history_with(5))
+  var ranker = Ranker.new(:reserved(2), rules(4), history_with(5))
   shown = List.filled_by(2000, _ => ranker.list(edit rng))
   expect shown.all(list => list[..2] == [3, 2] and list[2] >= 4 and list[3] >= 4)
   for newcomer in 4..9 {
@@ -107,6 +107,26 @@ test "a weak newcomer comes back when the bar falls" {
   expect Ranker.new(:reserved(1), dropping(2), history).list(edit rng) == [0, 2]
 }
 
+test "a budget ends from the very next list, and the slots go to others or back to the ranking" {
+  var rng = random.new(1)
+  var ranker =
+    Ranker.new(:reserved(2), Rules { ..rules(4), budget: 3 }, history_with(2), [0, 0, 0, 0, 2])
+  expect ranker.list(edit rng)[2..].sorted() == [4, 5]
+  expect ranker.list(edit rng) == [3, 2, 1, 5]
+  expect ranker.list(edit rng) == [3, 2, 1, 5]
+  expect ranker.list(edit rng) == [3, 2, 1, 0]
+  expect ranker.turns == [0, 0, 0, 0, 3, 3]
+}
+
+test "a newcomer that had earned a slot takes a turn if it's drawn, and keeps the slot afterward" {
+  var history = history_with(0), rng = random.new(1)
+  add_video(edit history, 100, 90)
+  var ranker = Ranker.new(:reserved(1), Rules { ..rules(3), budget: 1 }, history)
+  expect ranker.list(edit rng) == [3, 2, 4]
+  expect ranker.list(edit rng) == [4, 3, 2]
+  expect ranker.turns == [0, 0, 0, 0, 1]
+}
+
 const crowd = 20_000
 
 type Place = Int where 0 <= it < crowd
@@ -133,7 +153,8 @@ test "the best video leads the list, wherever it is in a large catalog" (drawn: 
 test "with nothing to go by, every part of a large catalog gets its share of the lists" {
   var history = History.new([1.0]), rng = random.new(1)
   for _ in 0..crowd { history.upload() }
-  ranker = Ranker.new(each(Policy.random, Policy.thompson, Policy.reserved(20)), rules(20), history)
+  var ranker =
+    Ranker.new(each(Policy.random, Policy.thompson, Policy.reserved(20)), rules(20), history)
   var shown_by_tenth = [0; 10]
   for _ in 0..50 {
     for video in ranker.list(edit rng) { shown_by_tenth[10 * video / crowd] += 1 }

@@ -22,6 +22,10 @@ pub fn text(study: Study) -> Text {
 fn introduction(plan: Plan) -> Text {
   shape = plan.shape
   var trial_rules = ""
+  if plan.rules.budget is some(budget) {
+    trial_rules.add("A video's budget is {counted(budget, "turn")} in the reserved slots\n")
+  }
+
   if plan.rules.drops_weak { trial_rules.add("Weak newcomers are dropped\n") }
   """
     Recommendation feedback sandbox

@@ -21,6 +21,8 @@ pub type Run {
   pub readonly satisfaction: List<F64> = [],
   // The impressions that each upload had when it stopped being a newcomer.
   pub readonly newcomer_impressions: List<Size> = [],
+  // Each video's turns in the reserved slots, which one day's ranker hands on to the next.
+  pub readonly turns: List<Size> = [],
   drift: Fraction,
   click_rng: Rng,
   ranker_rng: Rng,
@@ -52,6 +54,7 @@ spec fn Run.is_up_to_date(self) -> Bool {
 spec fn Run.is_eligible(self, id: Int, ranker: Ranker) -> Bool {
   @world.videos.get(id) is some(video)
     and video.uploaded_on <= @history.today < video.uploaded_on + @rules.newcomer_days
+    and ranker.has_turns_left(id, @rules.budget)
     and not (@rules.drops_weak and ranker.finds_weak(id))
 }
 
@@ -93,12 +96,12 @@ pub fn run(world: World, policy: Policy, rules: Rules, behavior: Behavior) -> Ru
   claim clicks(result.history) == History.record(is_clicked: true).calls.size
 
   // After the launch, the ranker is exactly the one that was asked for.
-  claim before Ranker.new(its_policy, its_rules, history) {
+  claim before Ranker.new(its_policy, its_rules, history, _) {
     its_rules == rules and its_policy == if history.today == 0 { :random } else { policy }
   }
 
   // It corrects for the site's own position bias, which says nothing about appeal or tastes.
-  claim before Ranker.new(_, _, history) {
+  claim before Ranker.new(_, _, history, _) {
     history.attention.size == rules.list_size and every slot, chance in history.attention {
       identical(chance, viewers.attention(slot, behavior.position_bias))
     }
@@ -136,9 +139,9 @@ fn Run.play_day(edit self) {
   claim impressions(@history) == impressions(old @history) + History.record.calls.size
   claim clicks(@history) == clicks(old @history) + History.record(is_clicked: true).calls.size
 
-  // The ranker is made from its settings and a history, and from nothing else.
+  // The ranker is made from its settings, a history and its turns, and from nothing else.
   claim before Ranker.list(ranker, _) {
-    identical(ranker, Ranker.new(ranker.policy, ranker.rules, ranker.history))
+    identical(ranker, Ranker.new(ranker.policy, ranker.rules, ranker.history, ranker.turns))
   }
 
   // Each viewer gets one list, which is just what the ranker returned.
@@ -165,13 +168,15 @@ fn Run.play_day(edit self) {
     @history.upload()
   }
 
-  ranker = Ranker.new(if @history.today == 0 { :random } else { @policy }, @rules, @history)
+  var ranker =
+    Ranker.new(if @history.today == 0 { :random } else { @policy }, @rules, @history, @turns)
   var total = 0.0
   for viewer in 0..@tastes.size {
     list = ranker.list(edit @ranker_rng)
     total += @show(viewer, list)
   }
 
+  @turns = ranker.turns
   @satisfaction.push(total / F64(@tastes.size))
   for tally in @history.videos {
     days_online = @history.today - tally.uploaded_on + 1

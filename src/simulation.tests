@@ -80,6 +80,7 @@ fn expect_same_as_model(world: World, policy: Policy, rules: Rules, behavior: Be
   days = model.days(world, policy, rules, behavior)
   last_day = world.shape.days
   expect played.history == days[last_day].history
+  expect played.turns == days[last_day].turns
   expect played.tastes == days[last_day].tastes
   expect played.satisfaction == days.map(day => day.satisfaction)
   expect played.after_launch == days[0].history
@@ -97,6 +98,7 @@ fn expect_same_as_model(world: World, policy: Policy, rules: Rules, behavior: Be
 }
 
 type Few = Int where 1 <= it <= 7
+type Budget = Int where 0 <= it <= 12
 type Bias = F64 where 0.0 <= it <= 3.0
 
 test "little worlds play out as in the plain model" (
@@ -104,6 +106,7 @@ test "little worlds play out as in the plain model" (
   counts: [Few; 7],
   position_bias: Bias,
   drift: Fraction,
+  budget: Budget?,
   drops_weak: Bool,
 ) {
   [audience, spare, uploads, days, list_size, slots, newcomer_days] = counts
@@ -112,7 +115,7 @@ test "little worlds play out as in the plain model" (
     expect_same_as_model(
       worlds.invent(little, seed, 1),
       policy,
-      Rules { list_size, newcomer_days, drops_weak },
+      Rules { list_size, newcomer_days, budget, drops_weak },
       Behavior { position_bias, drift },
     )
   }
@@ -130,7 +133,8 @@ test "so does a longer run, with the default list and every number of reserved s
 
 test "so does a run with enough looks for newcomers to be dropped, and to come back" {
   world = worlds.invent(Shape { viewers: 60, catalog: 10, uploads: 2, days: 12 }, each(1..4), 1)
-  rules = Rules { list_size: 4, newcomer_days: 6, drops_weak: true }
+  budget: Size? = each(none, 45)
+  rules = Rules { list_size: 4, newcomer_days: 6, budget, drops_weak: true }
   for slots in 0..=4 { expect_same_as_model(world, :reserved(slots), rules, usual) }
   expect run(world, :reserved(2), rules, usual).history
     != run(world, :reserved(2), Rules { ..rules, drops_weak: false }, usual).history
@@ -143,6 +147,35 @@ test "a newcomer that nobody clicks is dropped after a day, and not shown for al
   (drops_weak, days_shown) = each((true, 1), (false, 5))
   played = run(world, :reserved(1), Rules { list_size: 3, newcomer_days: 5, drops_weak }, usual)
   expect played.history.videos[3].impressions == 400 * days_shown
+}
+
+test "a newcomer that earns no slot is shown exactly as often as its budget says" {
+  // The budgets end before the first list, within a day, with a day, and on a later day.
+  budget: Size = each(0, 1, 7, 400, 401, 1234)
+  var world = worlds.invent(Shape { viewers: 400, catalog: 3, uploads: 0, days: 12 }, 1, 1)
+  for edit video in world.videos { video.appeal = 0.9 }
+  world.videos.push(worlds.Video { appeal: 0.0, topic: 0, uploaded_on: 6 })
+  played = run(world, :reserved(1), Rules { list_size: 3, newcomer_days: 5, budget }, usual)
+  expect played.history.videos[3].impressions == budget
+}
+
+test "a budget that's never reached changes nothing" (seed: Int, drops_weak: Bool) {
+  world = worlds.invent(shape, seed, 1)
+  rules = Rules { ..usual_rules, drops_weak }
+  unlimited = run(world, :reserved(2), rules, usual)
+  most = unlimited.turns.max() else panic("a world has videos")
+  expect run(world, :reserved(2), Rules { ..rules, budget: most + 1 }, usual).history
+    == unlimited.history
+}
+
+test "neither option affects popularity, Thompson sampling or the launch" {
+  world = worlds.invent(shape, 1, 1)
+  strict = Rules { ..usual_rules, budget: 0, drops_weak: true }
+  policy = each_policy()
+  played = run(world, policy, strict, usual)
+  unlimited = run(world, policy, usual_rules, usual)
+  expect played.after_launch == unlimited.after_launch
+  expect (played.history == unlimited.history) == (policy is not :reserved(_))
 }
 
 test "every list adds a look of 1/n^b for its nth slot, from the launch on" (

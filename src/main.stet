@@ -24,7 +24,8 @@ data Options {
   list_size: Positive = 10,  // videos in a list
   slots: Count?,  // slots to reserve for newcomers (default: a fifth of the list, rounded up)
   newcomer_days: Positive = 14,  // how long a video is a newcomer
-  // how many times a video may be drawn for a reserved slot, over all days (default: no limit)
+  // how many times a video may be drawn for a reserved slot, over all days (default: no limit);
+  // the report then compares this budget with smaller and larger ones
   budget: Count? = none,
   // keep a newcomer out of the reserved slots on any day when its clicks are well short of what
   // the last click rate in a full list would have given it

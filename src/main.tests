@@ -144,6 +144,46 @@ test "--drop-weak applies to every number of reserved slots, and adds no section
   )
 }
 
+const with_budget: [u8] = embed "golden/budget.txt"
+const with_both: [u8] = embed "golden/budget-and-drop-weak.txt"
+
+test "--budget ends the report by comparing budgets, with or without --drop-weak" with scenarios {
+  expect_report(
+    "--worlds 4 --days 16 --viewers 60 --catalog 12 --uploads 2 --list-size 5 --slots 2"
+      + " --newcomer-days 4 --budget 30",
+    with_budget,
+  )
+  expect_report(
+    "--worlds 3 --seed 2 --days 12 --viewers 80 --catalog 8 --uploads 1 --list-size 4 --slots 3"
+      + " --newcomer-days 5 --position-bias 0.7 --budget 100 --drop-weak",
+    with_both,
+  )
+}
+
+const budget_zero: [u8] = embed "golden/budget-zero.txt"
+const budget_unreached: [u8] = embed "golden/budget-unreached.txt"
+
+test "a budget of 0 is like no reserved slots, and a large one is like no limit" with scenarios {
+  shape = "--worlds 2 --days 6 --viewers 20 --catalog 6 --uploads 1 --list-size 3 --newcomer-days 3"
+  expect_report("{shape} --budget 0", budget_zero)
+  expect_report("{shape} --budget 1000", budget_unreached)
+}
+
+const budget_one_world: [u8] = embed "golden/budget-one-world.txt"
+const budget_no_slots: [u8] = embed "golden/budget-no-slots.txt"
+
+test "budgets are compared even in one world, or with no reserved slots" with scenarios {
+  expect_report(
+    "--worlds 1 --days 4 --viewers 10 --catalog 3 --uploads 1 --list-size 3 --slots 3"
+      + " --newcomer-days 2 --budget 1",
+    budget_one_world,
+  )
+  expect_report(
+    "--worlds 2 --days 4 --viewers 10 --catalog 4 --uploads 0 --list-size 2 --slots 0 --budget 5",
+    budget_no_slots,
+  )
+}
+
 fn refusal(message: Str) -> CommandResult {
   CommandResult { exit_code: 2, stderr: "feedback-sandbox: {message} (see --help)\n" }
 }

@@ -13,6 +13,7 @@ pub data Measures {
   gini: F64?,  // of clicks
   never_shown: F64?,  // as a share of all videos
   newcomer_impressions: F64?,  // for the median upload
+  filled: F64?,  // the share of the reserved slots that went to turns
   discovery: Discovery,
   contest: Contest,
 }
@@ -33,9 +34,16 @@ pub fn of(run: Run) -> Measures {
     gini: stats.gini(clicks),
     never_shown: stats.share(tallies.count(tally => tally.impressions == 0), tallies.size),
     newcomer_impressions: stats.median(run.newcomer_impressions.map(count => F64(count))),
+    filled: filled_share(run),
     discovery: discovery.of(run),
     contest: luck.of(run),
   }
+}
+
+fn filled_share(run: Run) -> F64? {
+  :reserved(slots) = run.policy else return none
+  shape = run.world.shape
+  stats.share(run.turns.sum(turns => Int(turns)), slots * shape.viewers * shape.days)
 }
 
 pub fn Measures.missed_share(self) -> F64? { stats.share(@discovery.missed.size, @discovery.good) }

@@ -1,5 +1,5 @@
 import ./fixtures { run_with }
-import ./rankers { Rules }
+import ./rankers { Policy, Rules }
 import ./simulation { Behavior }
 import ./viewers { Fraction, topic_count }
 import ./worlds { Shape }
@@ -28,6 +28,14 @@ test "an upload's trial is its impressions as a newcomer, once that's over" {
   videos: List<(F64, Size)> = [(0.9, 0), (0.9, 0), (0.0, 3)]
   expect of(run_with(:reserved(1), each(4, 8), videos)).newcomer_impressions == 800.0
   expect of(run_with(:reserved(1), 3, videos)).newcomer_impressions is none
+}
+
+test "filled is the share of the reserved slots that went to turns" {
+  // The launch's videos are newcomers on day 1, and the upload is the only one on days 3 and 4.
+  videos: List<(F64, Size)> = [(0.9, 0), (0.9, 0), (0.0, 3)]
+  expect of(run_with(:reserved(1), 4, videos)).filled == 3.0 / 4.0
+  expect of(run_with(:reserved(2), 4, videos)).filled == 4.0 / 8.0
+  expect of(run_with(each(Policy.reserved(0), Policy.thompson), 4, videos)).filled is none
 }
 
 test "taste shift is the mean, over the viewers, of the interest that has moved" {

@@ -9,14 +9,16 @@ import ./study { Plan, Study, Trial, best }
 const examples_per_ranker = 3
 
 pub fn text(study: Study) -> Text {
-  [
+  var sections: List<Text> = [
     introduction(study.plan),
     satisfaction(study),
     concentration(study),
     undiscovered(study),
     luck(study),
     exploration(study),
-  ].join("\n")
+  ]
+  if not study.budgets.is_empty() { sections.push(budgets(study)) }
+  sections.join("\n")
 }
 
 fn introduction(plan: Plan) -> Text {
@@ -174,27 +176,31 @@ fn advice(sweep: [Trial]) -> Text {
     output.add("That gave the median upload a trial of {counted(count, "impression")}.\n")
   }
 
-  scores = leader.figures(world => world.satisfaction)
-  if scores.size == 1 {
-    return output + "One world can't show whether that's more than chance.\n"
-  }
-
-  var close = List<Int>()
+  var others = List<(Text, Trial)>()
   for trial in sweep {
-    if trial.policy is :reserved(slots)
-        and trial.policy != leader.policy
-        and not stats.is_clearly_above(scores, trial.figures(world => world.satisfaction)) {
-      close.push(slots)
+    if trial.policy is :reserved(slots) and trial.policy != leader.policy {
+      others.push(("{slots}", trial))
     }
   }
 
-  if not close.is_empty() {
-    output.add(
-      "Slot counts that weren't clearly worse: {close.map(slots => "{slots}").join(", ")}.\n"
-    )
+  output + close_calls("Slot counts", leader, others)
+}
+
+// Names those of the other trials that weren't clearly worse than the leader, if there are any.
+fn close_calls(kind: Str, leader: Trial, others: [(Text, Trial)]) -> Text {
+  scores = leader.figures(world => world.satisfaction)
+  if scores.size == 1 {
+    return "One world can't show whether that's more than chance.\n"
   }
 
-  output
+  var close = List<Text>()
+  for (label, trial) in others {
+    if not stats.is_clearly_above(scores, trial.figures(world => world.satisfaction)) {
+      close.push(label)
+    }
+  }
+
+  if close.is_empty() { "" } else { "{kind} that weren't clearly worse: {close.join(", ")}.\n" }
 }
 
 // Names any rankers that beat every number of reserved slots.
@@ -211,6 +217,37 @@ fn better_rankers(study: Study) -> Text {
 
 fn mean_satisfaction(trial: Trial) -> F64 {
   stats.mean(trial.figures(world => world.satisfaction)) else panic("a trial has ranked days")
+}
+
+fn budgets(study: Study) -> Text {
+  slots = name(:reserved(study.plan.slots))
+  notes = "Each row has {slots}. Filled is the share that went to turns."
+  var rows: Rows = [
+    ["Budget", "Trial", "Filled", "Satisfaction", "Final quarter", "Never discovered"],
+  ]
+  for trial in study.budgets {
+    rows.push([
+      budget_name(trial.budget),
+      cell(trial, :count, world => world.newcomer_impressions),
+      cell(trial, :percent, world => world.filled),
+      cell(trial, :score, world => world.satisfaction),
+      cell(trial, :score, world => world.final_satisfaction),
+      cell(trial, :percent, world => world.missed_share()),
+    ])
+  }
+
+  compared = section("HOW LARGE A BUDGET DO NEW VIDEOS NEED?", notes, rows)
+  "{compared}\n{budget_advice(study.budgets)}"
+}
+
+fn budget_advice(trials: [Trial]) -> Text {
+  leader =
+    best(trials, world => world.satisfaction) else panic("budgets have trials with ranked days")
+  others = trials
+    .filter(trial => trial.budget != leader.budget)
+    .map(trial => (budget_name(trial.budget).lower_ascii(), trial))
+  "Of these budgets, satisfaction was highest with {budget_name(leader.budget).lower_ascii()}.\n"
+    + close_calls("Budgets", leader, others)
 }
 
 // The headings, and then the cells of each row.
@@ -252,6 +289,10 @@ fn name(policy: Policy) -> Text {
     :thompson => "Thompson sampling"
     :reserved(slots) => counted(slots, "reserved slot")
   }
+}
+
+fn budget_name(budget: Size?) -> Text {
+  if budget is some(turns) { counted(turns, "turn") } else { "No limit" }
 }
 
 fn counted(count: Int, noun: Str) -> Text { count.with_noun(noun, "{noun}s") }

@@ -45,6 +45,17 @@ test "the advice words a trial's impressions like any other count" {
   expect advice([trial]).contains("a trial of {words}.\n")
 }
 
+test "the advice on budgets can be no limit, and leaves out those that were clearly worse" {
+  trials = [
+    Trial { ..trial_with(1, [0.20, 0.30, 0.40]), budget: 1 },
+    Trial { ..trial_with(1, [0.32, 0.37, 0.51]), budget: 1000 },
+    Trial { ..trial_with(1, [0.31, 0.40, 0.51]), budget: none },
+  ]
+  highest = "Of these budgets, satisfaction was highest with no limit.\n"
+  expect budget_advice(trials) == highest + "Budgets that weren't clearly worse: 1,000 turns.\n"
+  expect budget_advice([trials[0], trials[2]]) == highest
+}
+
 // Every figure is different, so that one in the wrong column shows.
 test "each figure appears under its own heading" {
   tally = fixtures.run_with(:popularity, 2, [(0.0, 0), (0.0, 1)]).history.videos[1]
@@ -56,6 +67,7 @@ test "each figure appears under its own heading" {
     gini: 0.15,
     never_shown: 0.16,
     newcomer_impressions: 17.0,
+    filled: 0.21,
     discovery: Discovery {
       good: 5,
       missed: [Miss { video: 3, appeal: 0.6, tally }, Miss { video: 7, appeal: 0.7, tally }],

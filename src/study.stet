@@ -15,24 +15,34 @@ pub data Plan {
   slots: Size,  // for the reserved-slots ranker
 }
 
+fn Plan.with_budget(self, budget: Size?) -> Plan {
+  Plan { ..self, rules: Rules { ..@rules, budget } }
+}
+
 // One ranker's measures in each world.
-pub data Trial { policy: Policy, worlds: List<Measures> }
+pub data Trial { policy: Policy, budget: Size? = none, worlds: List<Measures> }
 
 // Returns a figure from each world that defines it.
 pub fn Trial.figures(self, figure: fn(Measures) -> F64?) -> List<F64> { @worlds.filter_map(figure) }
 
 pub data Study {
   plan: Plan,
-  compared: List<Trial>,  // popularity, Thompson sampling and the plan's reserved slots
-  sweep: List<Trial>,     // from no reserved slots to all of them
+  compared: List<Trial>,      // popularity, Thompson sampling and the plan's reserved slots
+  sweep: List<Trial>,         // from no reserved slots to all of them
+  budgets: List<Trial> = [],  // from the smallest to no limit, if the plan has a budget
 }
 
 // True if a trial has each of the plan's worlds, played by the plan's rules and the trial's policy.
 spec fn is_fair(trial: Trial, plan: Plan) -> Bool {
-  trial.worlds.size == plan.worlds and every index, measured in trial.worlds {
-    world = worlds.invent(plan.shape, plan.seed, index + 1)
-    identical(measured, measures.of(simulation.run(world, trial.policy, plan.rules, plan.behavior)))
-  }
+  trial.budget == plan.rules.budget
+    and trial.worlds.size == plan.worlds
+    and every index, measured in trial.worlds {
+      world = worlds.invent(plan.shape, plan.seed, index + 1)
+      identical(
+        measured,
+        measures.of(simulation.run(world, trial.policy, plan.rules, plan.behavior)),
+      )
+    }
 }
 
 pub fn run(plan: Plan) -> Study {
@@ -42,6 +52,13 @@ pub fn run(plan: Plan) -> Study {
     == [:popularity, :thompson, :reserved(plan.slots)]
   claim identical(result.plan, plan)
 
+  // Only the budget changes from one of these to the next.
+  claim every trial in result.budgets {
+    trial.policy == :reserved(plan.slots) and is_fair(trial, plan.with_budget(trial.budget))
+  }
+
+  claim result.budgets.map(trial => trial.budget) == budgets_to_try(plan.rules.budget)
+
   var compared =
     parallel.map([Policy.popularity, Policy.thompson], policy => run_trial(plan, policy))
   sweep = parallel.map(
@@ -49,7 +66,11 @@ pub fn run(plan: Plan) -> Study {
     slots => run_trial(plan, :reserved(slots)),
   )
   compared.append(sweep.filter(trial => trial.policy == :reserved(plan.slots)))
-  Study { plan, compared, sweep }
+  budgets = parallel.map(
+    budgets_to_try(plan.rules.budget),
+    budget => run_trial(plan.with_budget(budget), :reserved(plan.slots)),
+  )
+  Study { plan, compared, sweep, budgets }
 }
 
 // Each tenth of the list, which keeps the sweep short for a long list, and the chosen number.
@@ -59,6 +80,16 @@ fn slots_to_try(list_size: Size, chosen: Size) -> List<Size> {
   var slots: List<Size> = [chosen]
   for tenths in 0..=10 { slots.push_unique(list_size * tenths / 10) }
   slots.sorted()
+}
+
+// From a tenth of the chosen budget to ten times it, and then no limit. If none was chosen, there's
+// nothing to compare.
+fn budgets_to_try(chosen: Size?) -> List<Size?> {
+  n = chosen else return []
+  var budgets = List<Size?>()
+  for budget in [n / 10, n / 3, n, 3 * n, 10 * n] { budgets.push_unique(budget) }
+  budgets.push(none)
+  budgets
 }
 
 // Returns the trial with the highest mean of a figure, and the first of them in a tie.
@@ -81,5 +112,5 @@ fn run_trial(plan: Plan, policy: Policy) -> Trial {
     measures.of(simulation.run(world, policy, plan.rules, plan.behavior))
   })
 
-  Trial { policy, worlds: results }
+  Trial { policy, budget: plan.rules.budget, worlds: results }
 }

@@ -2,6 +2,12 @@ expect slots_to_try(1, 1) == [0, 1]
 expect slots_to_try(4, 1) == [0, 1, 2, 3, 4]
 expect slots_to_try(30, 4) == [0, 3, 4, 6, 9, 12, 15, 18, 21, 24, 27, 30]
 
+expect budgets_to_try(none) == []
+expect budgets_to_try(0) == [0, none]
+expect budgets_to_try(2) == [0, 2, 6, 20, none]
+expect budgets_to_try(29) == [2, 9, 29, 87, 290, none]
+expect budgets_to_try(1_000_000_000)[4] == 10_000_000_000
+
 const small = Plan {
   worlds: 2,
   seed: 1,

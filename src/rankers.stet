@@ -36,33 +36,67 @@ pub type Ranker {
   claim @chart.size == min(@rules.list_size, @history.videos.size)
   claim has_best_scores(@chart, @policy, @history)
   claim lists.is_valid(@newcomers, @history.videos.size)
-  claim @newcomers.size == @count_eligible()
-  claim every video in @newcomers { @is_eligible(video) }
+  claim @newcomers == eligible(@history.videos.size, @history, @rules, @chart, @turns)
+  claim are_within(@turns, @rules.budget)
 
-pub spec fn Ranker.is_eligible(self, video: Int) -> Bool {
-  @history.videos.get(video) is some(tally)
-    and tally.uploaded_on <= @history.today < tally.uploaded_on + @rules.newcomer_days
-    and @has_turns_left(video, @rules.budget)
-    and not (@rules.drops_weak and @finds_weak(video))
+// Those of the first `size` uploads that may be drawn for a reserved slot, in upload order.
+pub spec fn eligible(
+  size: Int,
+  history: History,
+  rules: Rules,
+  chart: [VideoId],
+  turns: [Size],
+) -> [Int] {
+  range_list(0, size).filter(video => is_eligible(video, history, rules, chart, turns))
 }
 
-pub spec fn Ranker.has_turns_left(self, video: Int, budget: Size?) -> Bool {
+pub spec fn is_eligible(
+  video: Int,
+  history: History,
+  rules: Rules,
+  chart: [VideoId],
+  turns: [Size],
+) -> Bool {
+  history.videos.get(video) is some(tally)
+    and tally.uploaded_on <= history.today < tally.uploaded_on + rules.newcomer_days
+    and has_turns_left(video, turns, rules.budget)
+    and not (rules.drops_weak and is_doing_badly(video, history, chart))
+}
+
+pub spec fn has_turns_left(video: Int, turns: [Size], budget: Size?) -> Bool {
   most = budget else return true
-  @turns.get(video) is some(taken) and taken < most
+  turns.get(video) is some(taken) and taken < most
 }
 
-pub spec fn Ranker.count_eligible(self) -> Int {
-  range_list(0, @history.videos.size).count(video => @is_eligible(video))
+pub spec fn are_within(turns: [Size], budget: Size?) -> Bool {
+  most = budget else return true
+  every taken in turns { taken <= most }
 }
 
 // True if a video's clicks are fewer than E − √E, where E is its looks times the click rate of the
 // last video in the chart.
-pub spec fn Ranker.finds_weak(self, video: Int) -> Bool {
-  tally = @history.videos.get(video) else return false
-  last_video = @chart.last() else return false
-  last_tally = @history.videos.get(last_video) else return false
+pub spec fn is_doing_badly(video: Int, history: History, chart: [VideoId]) -> Bool {
+  tally = history.videos.get(video) else return false
+  last_video = chart.last() else return false
+  last_tally = history.videos.get(last_video) else return false
   e = tally.looks * Belief.new(last_tally).mean()
   F64(tally.clicks) < e - e.sqrt()
+}
+
+// The turns that a video has really been given, whatever a ranker or a run remembers.
+pub spec fn turns_given(id: VideoId) -> Int { add_turn(video: id).calls.size }
+
+// True if this is the same ranker as `earlier`, apart from the turns that it has given since.
+pub spec fn Ranker.is_later(self, earlier: Ranker) -> Bool {
+  identical(self, Ranker { ..earlier, turns: @turns, newcomers: @newcomers })
+}
+
+pub spec fn Ranker.turns_in_next_list(self) -> Int {
+  :reserved(slots) = @policy else return 0
+  min(
+    min(slots, @chart.size),
+    eligible(@history.videos.size, @history, @rules, @chart, @turns).size,
+  )
 }
 
 // True if no video online is left out of the list for one with fewer clicks, or a lower click rate.
@@ -82,7 +116,9 @@ pub fn Ranker.new(
   take turns: List<Size> = [],
 ) -> Ranker {
   require turns.size <= history.videos.size
+  proved require are_within(turns, rules.budget)
   claim result.policy == policy and result.rules == rules and identical(result.history, history)
+  claim every video, taken in result.turns { taken == ((old turns).get(video) else 0) }
 
   turns.grow_to(history.videos.size, 0)
   beliefs = history.videos.map(tally => Belief.new(tally))
@@ -94,6 +130,9 @@ pub fn Ranker.new(
   chart = lists.top(scores, rules.list_size)
   var newcomers = List<VideoId>()
   for video, tally in history.videos {
+    invariant newcomers == eligible(video, history, rules, chart, turns)
+    invariant lists.is_valid(newcomers, video)
+
     is_young = history.today - tally.uploaded_on < rules.newcomer_days
     is_dropped =
       rules.drops_weak and chart.last() is some(lowest) and is_weak(tally, beliefs[lowest].mean())
@@ -116,12 +155,18 @@ pub fn Ranker.list(edit self, edit rng: Rng) -> List<VideoId> {
   claim result.size == min(@rules.list_size, @history.videos.size)
 
   // The last slots all go to newcomers, as far as there are eligible ones to fill them.
-  claim if @policy is :reserved(slots) {
-    every slot in result.size - min(min(slots, result.size), (old self).count_eligible())
-        ..result.size {
-      (old self).is_eligible(result[slot])
-    }
+  spec reserved = (old self).turns_in_next_list()
+  claim every slot in result.size - reserved..result.size {
+    is_eligible(result[slot], @history, @rules, @chart, old @turns)
   }
+
+  // Just those slots are turns, and the ranker remembers them and nothing else.
+  claim every video: VideoId {
+    turns_given(video) == Int(result.last_items(reserved).has(video))
+  }
+
+  claim every video, taken in @turns { taken == (old @turns)[video] + turns_given(video) }
+  claim @is_later(old self)
 
   // Every video online has competed for the other slots.
   claim if @policy is :popularity { has_best_scores(result, @policy, @history) }
@@ -149,13 +194,38 @@ pub fn Ranker.list(edit self, edit rng: Rng) -> List<VideoId> {
 
 // Counts one list's turns. A video that has had its last isn't eligible for the very next list.
 fn Ranker.give_turns(edit self, picks: [VideoId]) {
-  for video in picks { @turns[video] += 1 }
+  proved require lists.is_valid(picks, @turns.size)
+    and every video in picks { @newcomers.has(video) }
+  claim every video, taken in @turns { taken == (old @turns)[video] + Int(picks.has(video)) }
+  claim every video: VideoId { turns_given(video) == Int(picks.has(video)) }
+  claim @is_later(old self)
+
+  for at, video in picks {
+    invariant @turns.size == (old @turns).size and every other, taken in @turns {
+      taken == (old @turns)[other] + Int(picks[..at].has(other))
+    }
+
+    invariant every other: VideoId { turns_given(other) == Int(picks[..at].has(other)) }
+
+    add_turn(edit @turns, video)
+  }
+
+  proof spent_videos_leave(@history.videos.size, @history, @rules, @chart, old @turns, @turns)
+  proof filter_same(
+    @newcomers,
+    video => @rules.allows_another(@turns[video]),
+    video => has_turns_left(video, @turns, @rules.budget),
+  )
+  prove @newcomers.filter(video => has_turns_left(video, @turns, @rules.budget))
+    == eligible(@history.videos.size, @history, @rules, @chart, @turns)
 
   // There may be a whole catalog of newcomers, so they're only gone through when one has to leave.
   if picks.any(video => not @rules.allows_another(@turns[video])) {
     @newcomers.retain(video => @rules.allows_another(@turns[video]))
   }
 }
+
+fn add_turn(edit turns: [Size], video: VideoId) { turns[video] += 1 }
 
 // Returns a plausible click rate for each video online.
 fn Ranker.draws(self, edit rng: Rng) -> List<F64> {
@@ -179,5 +249,24 @@ fn Ranker.draws(self, edit rng: Rng) -> List<F64> {
 spec fn are_as_drawn(rates: [F64]) -> Bool {
   rates.size == Belief.draw.calls.size and every at, call in Belief.draw.calls {
     call.result is some(rate) and identical(rate, rates[at])
+  }
+}
+
+// As turns are given, those that are still eligible are the ones that were, and have turns left.
+proof fn spent_videos_leave(
+  size: Int,
+  history: History,
+  rules: Rules,
+  chart: [VideoId],
+  earlier: [Size],
+  later: [Size],
+) {
+  require earlier.size == later.size and every video, taken in later { earlier[video] <= taken }
+  claim eligible(size, history, rules, chart, later)
+    == eligible(size, history, rules, chart, earlier)
+      .filter(video => has_turns_left(video, later, rules.budget))
+
+  if size > 0 {
+    spent_videos_leave(size - 1, history, rules, chart, earlier, later)
   }
 }

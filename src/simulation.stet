@@ -43,6 +43,8 @@ pub type Run {
     @world.videos[video].uploaded_on >= @history.today
   }
 
+  claim @turns.size <= @history.videos.size and rankers.are_within(@turns, @rules.budget)
+
 // True if the history has just those videos that have been uploaded by today.
 spec fn Run.is_up_to_date(self) -> Bool {
   every id, video in @world.videos {
@@ -54,12 +56,11 @@ spec fn Run.is_up_to_date(self) -> Bool {
 spec fn Run.is_eligible(self, id: Int, ranker: Ranker) -> Bool {
   @world.videos.get(id) is some(video)
     and video.uploaded_on <= @history.today < video.uploaded_on + @rules.newcomer_days
-    and ranker.has_turns_left(id, @rules.budget)
-    and not (@rules.drops_weak and ranker.finds_weak(id))
+    and rankers.has_turns_left(id, ranker.turns, @rules.budget)
+    and not (@rules.drops_weak and rankers.is_doing_badly(id, ranker.history, ranker.chart))
 }
 
-// True if the list's reserved slots all have eligible newcomers, as far as there are any to fill
-// them. The ranker is as it was just before it made the list.
+// True if the list's reserved slots all have eligible newcomers, as far as there are enough.
 spec fn Run.keeps_reserved_slots(self, list: [VideoId], ranker: Ranker) -> Bool {
   :reserved(slots) = @policy else return true
   eligible = range_list(0, @world.videos.size).count(id => @is_eligible(id, ranker))
@@ -68,6 +69,7 @@ spec fn Run.keeps_reserved_slots(self, list: [VideoId], ranker: Ranker) -> Bool 
   }
 }
 
+spec fn turns_of(video: VideoId, turns: [Size]) -> Int { turns.get(video) else 0 }
 spec fn impressions(history: History) -> Int { history.videos.sum(tally => Int(tally.impressions)) }
 spec fn clicks(history: History) -> Int { history.videos.sum(tally => Int(tally.clicks)) }
 
@@ -77,7 +79,7 @@ pub fn run(world: World, policy: Policy, rules: Rules, behavior: Behavior) -> Ru
   proved require worlds.is_in_upload_order(world.videos)
 
   // What `show` requires of each list is judged by these arguments, and there's no way around it.
-  claim before Run.show(shown, _, _) {
+  claim before Run.show(shown, _, _, _) {
     identical(shown.world, world) and shown.policy == policy and shown.rules == rules
   }
 
@@ -94,6 +96,17 @@ pub fn run(world: World, policy: Policy, rules: Rules, behavior: Behavior) -> Ru
   // The history ends with just the impressions and clicks that were recorded.
   claim impressions(result.history) == History.record.calls.size
   claim clicks(result.history) == History.record(is_clicked: true).calls.size
+
+  // No video is put in a reserved slot more often than its budget allows, and the run's count of
+  // turns, which each list goes by, is the true one.
+  claim if rules.budget is some(budget) {
+    every video in 0..world.videos.size { rankers.turns_given(video) <= budget }
+  }
+
+  claim every video, taken in result.turns { taken == rankers.turns_given(video) }
+  claim before Ranker.list(ranker, _) {
+    every video, taken in ranker.turns { taken == rankers.turns_given(video) }
+  }
 
   // After the launch, the ranker is exactly the one that was asked for.
   claim before Ranker.new(its_policy, its_rules, history, _) {
@@ -124,6 +137,7 @@ pub fn run(world: World, policy: Policy, rules: Rules, behavior: Behavior) -> Ru
   state.after_launch = state.history
   for day in 1..=world.shape.days {
     invariant state.is_up_to_date()
+    invariant every video: VideoId { turns_of(video, state.turns) == rankers.turns_given(video) }
 
     if day == world.shape.final_quarter() { state.before_final_quarter = state.history }
     state.history.start_next_day()
@@ -139,26 +153,34 @@ fn Run.play_day(edit self) {
   claim impressions(@history) == impressions(old @history) + History.record.calls.size
   claim clicks(@history) == clicks(old @history) + History.record(is_clicked: true).calls.size
 
+  // Today's turns are added to the earlier ones, and each list goes by the sum so far.
+  claim @turns.size == @history.videos.size
+  claim every video: VideoId {
+    turns_of(video, @turns) == turns_of(video, old @turns) + rankers.turns_given(video)
+  }
+
+  claim before Ranker.list(ranker, _) {
+    every video, taken in ranker.turns {
+      taken == turns_of(video, old @turns) + rankers.turns_given(video)
+    }
+  }
+
   // The ranker is made from its settings, a history and its turns, and from nothing else.
   claim before Ranker.list(ranker, _) {
-    identical(ranker, Ranker.new(ranker.policy, ranker.rules, ranker.history, ranker.turns))
+    last Ranker.new(policy, rules, known, turns) returned made
+      and identical(made, Ranker.new(policy, rules, known, turns))
+      and ranker.is_later(made)
   }
 
   // Each viewer gets one list, which is just what the ranker returned.
   claim Run.show.calls.size == @tastes.size
-  claim before Run.show(_, viewer, list) {
+  claim before Run.show(_, viewer, list, _) {
     viewer == Run.show.calls.size and last Ranker.list returned ranked and ranked == list
-  }
-
-  // After the launch, which has no reserved slots, each list keeps them.
-  claim before Run.show(shown, _, list) {
-    last Ranker.list(ranker, _) returned _
-      and (shown.history.today == 0 or shown.keeps_reserved_slots(list, ranker))
   }
 
   // All day, the ranker goes by the history as it stood before the first list.
   claim Ranker.new.calls.size == 1
-  claim before Run.show(shown, viewer, _) {
+  claim before Run.show(shown, viewer, _, _) {
     last Ranker.list(ranker, _) returned _
       and (viewer > 0 or identical(ranker.history, shown.history))
   }
@@ -170,10 +192,20 @@ fn Run.play_day(edit self) {
 
   var ranker =
     Ranker.new(if @history.today == 0 { :random } else { @policy }, @rules, @history, @turns)
+  spec morning = ranker
   var total = 0.0
   for viewer in 0..@tastes.size {
+    invariant ranker.is_later(morning)
+    invariant every video: VideoId {
+      turns_of(video, ranker.turns) == turns_of(video, old @turns) + rankers.turns_given(video)
+    }
+
+    invariant viewer > 0 or identical(ranker.history, @history)
+
+    spec asked = ranker
     list = ranker.list(edit @ranker_rng)
-    total += @show(viewer, list)
+    proof reserved_slots_are_kept(self, asked, list)
+    total += @show(viewer, list, proof_only(asked))
   }
 
   @turns = ranker.turns
@@ -187,12 +219,14 @@ fn Run.play_day(edit self) {
 }
 
 // Shows a viewer a list, records what they click, and returns how satisfied they are with it.
-fn Run.show(edit self, viewer: Size, list: [VideoId]) -> F64 {
+// `ranker` is as it was just before it made the list.
+fn Run.show(edit self, viewer: Size, list: [VideoId], ranker: ProofOnly<Ranker>) -> F64 {
   // Every list passes through here, whichever ranker made it.
   proved require lists.is_valid(list, @history.videos.size)
   proved require every video in list { @world.videos[video].uploaded_on <= @history.today }
   proved require @is_up_to_date()
   proved require list.size == min(@rules.list_size, @history.videos.size)
+  proved require @history.today == 0 or @keeps_reserved_slots(list, ranker)
   claim @history.videos.size == (old @history).videos.size
   claim @history.today == (old @history).today
 
@@ -235,4 +269,43 @@ fn Run.show(edit self, viewer: Size, list: [VideoId]) -> F64 {
   }
 
   expected_clicks / @history.attention[..list.size].sum()
+}
+
+// True if the ranker has the run's own rules and the world's own dates.
+spec fn Run.has_informed(self, ranker: Ranker) -> Bool {
+  @is_up_to_date()
+    and ranker.rules == @rules
+    and ranker.history.today == @history.today
+    and ranker.history.videos.size == @history.videos.size
+    and every id, tally in ranker.history.videos {
+      tally.uploaded_on == @world.videos[id].uploaded_on
+    }
+}
+
+// A list that keeps its reserved slots by what the ranker knows keeps them by the world's dates
+// too.
+proof fn reserved_slots_are_kept(state: Run, ranker: Ranker, list: [VideoId]) {
+  require state.has_informed(ranker) and list.size == ranker.chart.size
+  require every slot in list.size - ranker.turns_in_next_list()..list.size {
+    rankers.is_eligible(list[slot], ranker.history, ranker.rules, ranker.chart, ranker.turns)
+  }
+
+  claim if ranker.policy == state.policy { state.keeps_reserved_slots(list, ranker) }
+
+  eligible_counts_agree(state, ranker, state.world.videos.size)
+}
+
+// Among the first `size` uploads, a ranker can find as many eligible ones as the world really has.
+proof fn eligible_counts_agree(state: Run, ranker: Ranker, size: Int) {
+  require state.has_informed(ranker) and 0 <= size <= state.world.videos.size
+  claim range_list(0, size).count(id => state.is_eligible(id, ranker))
+    == rankers.eligible(
+      min(size, ranker.history.videos.size),
+      ranker.history,
+      ranker.rules,
+      ranker.chart,
+      ranker.turns,
+    ).size
+
+  if size > 0 { eligible_counts_agree(state, ranker, size - 1) }
 }

@@ -65,12 +65,24 @@ pub fn run(plan: Plan) -> Study {
     slots_to_try(plan.rules.list_size, plan.slots),
     slots => run_trial(plan, :reserved(slots)),
   )
+  prove sweep.map(trial => trial.policy)
+    == slots_to_try(plan.rules.list_size, plan.slots).map(slots => Policy.reserved(slots))
+  prove sweep.count(trial => trial.policy == :reserved(plan.slots)) == 1
   compared.append(sweep.filter(trial => trial.policy == :reserved(plan.slots)))
-  budgets = parallel.map(
+  Study { plan, compared, sweep, budgets: run_budgets(plan) }
+}
+
+fn run_budgets(plan: Plan) -> List<Trial> {
+  claim every trial in result {
+    trial.policy == :reserved(plan.slots) and is_fair(trial, plan.with_budget(trial.budget))
+  }
+
+  claim result.map(trial => trial.budget) == budgets_to_try(plan.rules.budget)
+
+  parallel.map(
     budgets_to_try(plan.rules.budget),
     budget => run_trial(plan.with_budget(budget), :reserved(plan.slots)),
   )
-  Study { plan, compared, sweep, budgets }
 }
 
 // Each tenth of the list, which keeps the sweep short for a long list, and the chosen number.

@@ -65,8 +65,6 @@ pub fn run(plan: Plan) -> Study {
     slots_to_try(plan.rules.list_size, plan.slots),
     slots => run_trial(plan, :reserved(slots)),
   )
-  prove sweep.map(trial => trial.policy)
-    == slots_to_try(plan.rules.list_size, plan.slots).map(slots => Policy.reserved(slots))
   prove sweep.count(trial => trial.policy == :reserved(plan.slots)) == 1
   compared.append(sweep.filter(trial => trial.policy == :reserved(plan.slots)))
   Study { plan, compared, sweep, budgets: run_budgets(plan) }

@@ -42,6 +42,21 @@ grep -q "^  2 reserved slots .* 0 of 8$" unbiased
 "$PROGRAM" --worlds 2 --seed 6 > few
 grep -qxF "Slot counts that weren't clearly worse: 0, 1, 2, 3, 7, 8, 9." few
 
+# With a budget, a trial no longer follows the audience.
+for viewers in 400 2000; do
+  "$PROGRAM" --worlds 2 --viewers "$viewers" --budget 100 > budgeted
+  [ "$(figure budgeted BUDGET "100 turns" 3)" = 100 ]
+done
+
+# The largest budget is never reached, so it only adds a line to the heading, and its own section.
+"$PROGRAM" --budget 1000000000 > unreached
+grep -v "^A video's budget" unreached | head -n "$(wc -l < report)" | cmp - report
+grep -q "^  10,000,000,000 turns " unreached
+
+# Dropping weak newcomers shortens the median trial.
+"$PROGRAM" --drop-weak > dropped
+below "$(figure dropped EXPLORATION "2 reserved slots" 3)" "$(figure report EXPLORATION "2 reserved slots" 3)"
+
 # A year, with a larger catalog and longer lists.
 "$PROGRAM" --worlds 2 --days 365 --catalog 1000 --uploads 5 --list-size 30 > year
 grep -q "satisfaction was highest with" year

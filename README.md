@@ -13,6 +13,7 @@ that were never discovered, whether luck beat quality, and how many slots newcom
     out/feedback-sandbox --worlds 30 --days 180    # longer, and with less noise
     out/feedback-sandbox --slots 1 --uploads 10    # less exploration, shared by more videos
     out/feedback-sandbox --drift 0 --seed 7        # other worlds, whose tastes never change
+    out/feedback-sandbox --budget 100 --drop-weak  # end trials early, and compare budgets
     out/feedback-sandbox --help
 
 Here is one of the default report's five sections:
@@ -32,12 +33,34 @@ on every visit, and with the list's size too. Eight worlds of a year, with 2,000
 videos, take about 45 seconds on four cores. The exit code is 2 for a bad option, 1 if the report
 can't be written, and 102 if the system refuses more memory.
 
+## Ending a newcomer's trial
+
+By default, a newcomer is eligible for the reserved slots on all of its `--newcomer-days`, so its
+trial grows with the audience. Two options end it sooner, alone or together. They apply to every
+number of reserved slots, and not to popularity, Thompson sampling or the launch day. An ineligible
+video can still earn an ordinary slot, and reserved slots with no eligible newcomer go back to the
+ranking.
+
+**`--budget N`** gives each video at most N turns, over all days. A video takes a turn when it's
+drawn for a reserved slot in one list, even if it had also earned an ordinary slot there. After its
+last turn, it's ineligible from the very next list. N is from 0 to a billion.
+
+The report then ends with a sixth section, which compares the budgets N÷10, N÷3, N, 3N and 10N and
+no limit, each with `--slots` reserved slots and the other options as given. Its column Filled is all
+turns divided by slots × viewers × days. Trial counts ordinary impressions too, so it can be above
+the budget.
+
+**`--drop-weak`** leaves out newcomers that are doing badly. Each morning, the bar is the click rate
+of the last video in a full list of the best click rates, and E is a newcomer's looks so far times
+the bar. If its clicks so far are fewer than E − √E, it's ineligible that day. An untried video is
+never weak, and a weak one may come back on a later day, with whatever budget it had left.
+
 ## The model
 
 - Each video has one of eight topics, and an appeal that's usually low. Each viewer divides their
   interest among the topics.
 - Day 0 is the launch, when the catalog is shown in random lists. Each later day brings new uploads,
-  and gives each viewer one ranked list. Rankers learn overnight.
+  and gives each viewer one ranked list. Rankers learn of clicks overnight.
 - The chance of a click is appeal × liking for the topic × attention, which falls down the list.
   Rankers know how fast it falls, and correct their click rates for it.
 - Each click moves a little of the viewer's interest to that topic, so what's shown comes to be liked.
@@ -65,9 +88,12 @@ Proved, of every list that a viewer is shown:
 
 - It doesn't repeat a video, or include one before its upload day.
 - It's full whenever enough videos have been uploaded. No upload goes online late.
-- In a run with reserved slots, its last slots go to eligible newcomers whenever there are enough.
-  If there are too few, every one of them gets a slot. This goes by the world's own upload dates and
-  the run's settings, whatever the ranker was told.
+- After the launch, in a run with reserved slots, its last slots go to eligible newcomers whenever
+  there are enough for that list. If there are too few, every one of them gets a slot. This goes by
+  the world's own upload dates, the run's settings, the turns given so far and that morning's record.
+- The videos in those slots take one turn each, and no others do. So with `--drop-weak`, a newcomer
+  that was weak that morning takes none. The bar is the rate of the ranking's last video, and that
+  this is the lowest of the best is only tested.
 - It's just what the ranker returned, in the same order.
 - It adds one impression to each of its videos, and none to any other.
 - Showing it changes nobody else's taste, and changes the viewer's only if they click.
@@ -84,6 +110,7 @@ within a list, and which of the ranking's videos make way for newcomers, are onl
 Also proved, for every input:
 
 - No video has more clicks than impressions.
+- No video gets more turns than its budget, within a day or over a whole run.
 - Each viewer gets exactly one list on the launch day, and on each day after it.
 - A run's impressions and clicks add up to just those that were recorded as lists were shown. An
   upload starts with none.
@@ -91,25 +118,30 @@ Also proved, for every input:
   from the run's position bias alone. That the share is 1/n^b is only tested.
 - A study compares popularity, Thompson sampling and the chosen number of reserved slots. Each of
   those, and each step of the sweep, is measured by running that ranker in the same worlds with the
-  same settings. Getting the settings from the command line, and the results into the right rows,
-  is only tested.
+  same settings. So is each budget that's compared, with the chosen number of slots and only the
+  budget changed. Choosing those budgets, getting the settings from the command line, and getting the
+  results into the right rows, are only tested.
 - Of the good videos from before the final quarter, exactly those with less than one click for every
   four viewers count as undiscovered. Finding the good videos, and the final quarter's first day, is
   only tested.
 
 Enforced by the compiler: a ranker can't call the code that knows appeal or tastes, directly or
-through another module. It's proved to be made from just its settings and a history of uploads,
-impressions and clicks. That no hidden data reaches it by another route, such as a new argument for
-each visit, is only tested.
+through another module. It's proved to be made from just its settings, a history of uploads,
+impressions and clicks, and the turns that it gave. That no hidden data reaches it by another route,
+such as a new argument for each visit, is only tested.
 
 Only tested:
 
 - Changing appeal or tastes that no click reveals makes no difference to what's shown.
 - Whole runs match a slow, plain model (src/model.tests), whose rankers see just the history as it
-  stood that morning. That covers the order of each list, the clicks, the drift of tastes,
-  satisfaction and newcomers' trials. The model shares the history, Thompson sampling's draws and
-  the arithmetic of tastes, which have their own tests.
+  stood that morning, and the turns so far. That covers the order of each list, the clicks, the drift
+  of tastes, satisfaction and newcomers' trials, with and without a budget and `--drop-weak`. The
+  model shares the history, Thompson sampling's draws and the arithmetic of tastes, which have their
+  own tests.
+- A budget that's never reached changes no figure, and neither option affects popularity, Thompson
+  sampling or the launch.
 - The measures, including taste shift and luck, match their definitions in small generated worlds.
+  Filled is checked on examples.
 - Among 20,000 videos, each ranker shows the best one first wherever it is, and the good videos are
   found wherever they are.
 - Newcomers get even chances, and appeal, topics, tastes and draws have the right distributions.

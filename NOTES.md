@@ -2,7 +2,16 @@
 
 ## Open questions about the spec
 
-None.
+A pin is meant to be first in every list on days 1 to D. In two cases that would break a rule below,
+so the rule is kept. The ticket's cases show neither.
+
+- **Should a pin ever take a reserved slot?** If every slot is reserved and there are enough eligible
+  newcomers to fill them, no video can drop out without breaking rule 5. That list goes to the
+  newcomers, and doesn't have the pinned video. With the default options, this happens throughout the
+  sweep's last row, "10 reserved slots".
+- **Should a late upload's pin last longer?** `--pin` may name a video that's uploaded after day 1.
+  By rule 3 it's only pinned from its upload day. The pin still ends on day D, so a video that's
+  uploaded after that is never pinned, though the heading and its section are the same.
 
 ## Rules that must always hold
 
@@ -19,12 +28,14 @@ None.
    ties.
 9. No video ever gets more turns than its budget, even within one day.
 10. A newcomer that's dropped as weak in the morning gets no turn that day.
+11. A pin never changes the launch day. With `--pin-days 0`, it changes no figure in the other
+    sections.
 
 ## Other rules that a user would notice
 
 - An eligible newcomer is a video in its first `--newcomer-days` days, counting the day of its
-  upload, that has turns left under `--budget` and isn't weak under `--drop-weak`. An ineligible
-  video can still earn an ordinary slot.
+  upload, that has turns left under `--budget`, isn't weak under `--drop-weak` and isn't pinned that
+  day. An ineligible video can still earn an ordinary slot.
 - A video takes a turn when it's drawn for a reserved slot in one list, even if it had also earned an
   ordinary slot there. No other impression is a turn. Turns add up over all days, and count from the
   very next list.
@@ -36,6 +47,12 @@ None.
   that's never reached changes no figure.
 - `--budget` and `--drop-weak` apply to every number of reserved slots, and not to popularity,
   Thompson sampling or the launch day. The heading has a line for each one that's given.
+- A pin only moves the bar for weak newcomers through its impressions and clicks: the bar comes from
+  the best click rates, and not from the list with the pin in it.
+- A pinned video stays ineligible even in a list that has no room for it. When the pin ends, it's
+  eligible for whatever newcomer days it has left.
+- The pinned video's Lists and Clicks cover the whole final quarter, including any days when it was
+  still pinned or not yet uploaded.
 - The slots that aren't reserved go to the best click rates, and not the most clicks.
 - A video is good if, on the day of its upload, it had enough appeal to belong in a list. It's
   discovered once it has one click for every four viewers.
@@ -70,4 +87,4 @@ None.
 - The heading gives the position bias and the drift in the fewest digits that read back as the same
   value, so a very small or large one has an exponent, as in `1e-7`.
 - `--list-size` can't be above `--catalog`, nor `--slots` above `--list-size`. Counts stop at a
-  billion, only to keep the arithmetic in range.
+  billion, only to keep the arithmetic in range. `--pin` isn't a count, and goes up to the last video.

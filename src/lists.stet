@@ -47,6 +47,16 @@ pub fn top(scores: [F64], size: Size) -> List<VideoId> {
   best
 }
 
+// Gives the first slot of a ranked list to `first`. If it's already in the list it moves up, and
+// otherwise the lowest video drops out.
+pub fn start_with(ranked: [VideoId], first: VideoId) -> List<VideoId> {
+  var list = copy ranked
+  if list.find(first) is some(slot) { _ = list.remove(slot) }
+  list.insert(0, first)
+  list.truncate(ranked.size)
+  list
+}
+
 // Gives the last slots of a ranked list to `picks`. A pick that's already in the list moves there,
 // and the lowest of the other videos drop out to make room.
 pub fn end_with(ranked: [VideoId], picks: [VideoId]) -> List<VideoId> {

@@ -3,6 +3,11 @@ expect top([1.0, 1.0, 1.0], 2) == [0, 1]
 expect top([0.2, 0.9], 5) == [1, 0]
 expect top([], 3) == []
 
+expect start_with([1, 2, 3], 1) == [1, 2, 3]
+expect start_with([1, 2, 3], 3) == [3, 1, 2]
+expect start_with([1, 2, 3], 7) == [7, 1, 2]
+expect start_with([1], 7) == [7]
+
 expect end_with([1, 2, 3], []) == [1, 2, 3]
 expect end_with([1, 2, 3], [7]) == [1, 2, 7]
 expect end_with([1, 2, 3], [7, 1]) == [2, 7, 1]

@@ -73,12 +73,20 @@ fn list_for(
 
   online = List.filled_by(scores.size, video => VideoId(video))
   ranking = online.sorted_by(video => (-scores[video], video))
-  :reserved(slots) = policy else return copy ranking.first_items(rules.list_size)
+  pinned = online.filter(
+    video => rules.pin is some(pin)
+      and pin.video == video
+      and history.today != 0
+      and history.today <= pin.last_day
+  )
+  :reserved(slots) =
+    policy else return pin_first(pinned, copy ranking.first_items(rules.list_size), [])
 
   // The day of a video's upload is its first day as a newcomer.
   var newcomers = online.filter(
     video => history.today - history.videos[video].uploaded_on + 1 <= rules.newcomer_days
   )
+  newcomers.retain(video => not pinned.has(video))
   if rules.budget is some(budget) {
     newcomers.retain(video => drawn.count(other => other == video) < budget)
   }
@@ -94,5 +102,14 @@ fn list_for(
   picks = rng.sample(newcomers, slots)
   drawn.extend(picks)
   others = ranking.filter(video => not picks.has(video))
-  copy others.first_items(rules.list_size - picks.size) + picks
+  pin_first(pinned, copy others.first_items(rules.list_size - picks.size) + picks, picks)
+}
+
+// Puts the pinned video, if there's one, at the top of a finished list.
+fn pin_first(pinned: [VideoId], take list: List<VideoId>, picks: [VideoId]) -> List<VideoId> {
+  [first] = pinned else return list
+  leaving = list.find(first) else list.find_last_where(video => not picks.has(video))
+  slot = leaving else return list  // Every slot is a newcomer's, and they keep them.
+  _ = list.remove(slot)
+  [first] + list
 }

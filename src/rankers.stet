@@ -11,14 +11,26 @@ pub type Policy =
   | thompson  // the best click rates, drawn afresh for each visit from what's plausible
   | reserved(slots: Size)  // the best click rates, and then this many newcomers
 
+// A video that's shown first from day 1 through `last_day`. It's numbered like a VideoId, but may
+// not be online yet, and the options can describe a world with more videos than a VideoId counts.
+pub data Pin { video: Int, last_day: Size }
+
 pub data Rules {
   list_size: Size,
   newcomer_days: Size,
   budget: Size? = none,      // the most turns that a video may have, over all days
   drops_weak: Bool = false,  // whether a weak newcomer is kept out of the reserved slots
+  pin: Pin? = none,
 }
 
 fn Rules.allows_another(self, turns: Size) -> Bool { @budget is not some(budget) or turns < budget }
+
+// Returns the video that's pinned today. A pin doesn't bring an upload forward.
+fn Rules.pinned(self, history: History) -> VideoId? {
+  pin = try @pin
+  is_online = 0 <= pin.video < history.videos.size
+  if is_online and 1 <= history.today <= pin.last_day { VideoId(pin.video) } else { none }
+}
 
 // Makes one day's lists, from the history as it stood that morning.
 pub type Ranker {
@@ -128,6 +140,7 @@ pub fn Ranker.new(
   }
 
   chart = lists.top(scores, rules.list_size)
+  pinned = rules.pinned(history)
   var newcomers = List<VideoId>()
   for video, tally in history.videos {
     invariant newcomers == eligible(video, history, rules, chart, turns)
@@ -136,7 +149,9 @@ pub fn Ranker.new(
     is_young = history.today - tally.uploaded_on < rules.newcomer_days
     is_dropped =
       rules.drops_weak and chart.last() is some(lowest) and is_weak(tally, beliefs[lowest].mean())
-    if is_young and rules.allows_another(turns[video]) and not is_dropped { newcomers.push(video) }
+    if is_young and rules.allows_another(turns[video]) and not is_dropped and pinned != video {
+      newcomers.push(video)
+    }
   }
 
   Ranker { policy, rules, history, turns, beliefs, chart, newcomers }
@@ -181,15 +196,22 @@ pub fn Ranker.list(edit self, edit rng: Rng) -> List<VideoId> {
   }
 
   match @policy {
-    :random => lists.top(@beliefs.map(_ => rng.float()), @rules.list_size)
-    :popularity => @chart
-    :thompson => lists.top(@draws(edit rng), @rules.list_size)
+    :random => @with_pin(lists.top(@beliefs.map(_ => rng.float()), @rules.list_size))
+    :popularity => @with_pin(@chart)
+    :thompson => @with_pin(lists.top(@draws(edit rng), @rules.list_size))
     :reserved(slots) => {
       picks = rng.sample(@newcomers, min(slots, @chart.size))
       @give_turns(picks)
-      lists.end_with(@chart, picks)
+
+      // A pin never costs a newcomer its slot, so it's left out if the picks fill the whole list.
+      lists.end_with(@with_pin(@chart), picks)
     }
   }
+}
+
+// Returns a ranking with today's pinned video first, if there is one.
+fn Ranker.with_pin(self, take ranked: List<VideoId>) -> List<VideoId> {
+  if @rules.pinned(@history) is some(video) { lists.start_with(ranked, video) } else { ranked }
 }
 
 // Counts one list's turns. A video that has had its last isn't eligible for the very next list.

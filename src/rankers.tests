@@ -127,6 +127,52 @@ test "a newcomer that had earned a slot takes a turn if it's drawn, and keeps th
   expect ranker.turns == [0, 0, 0, 0, 1]
 }
 
+fn pinning(video: Int, list_size: Size) -> Rules {
+  Rules { ..rules(list_size), pin: Pin { video, last_day: 2 } }
+}
+
+test "a pinned video moves up, or else the lowest video drops out" {
+  var rng = random.new(1)
+  expect Ranker.new(:popularity, pinning(1, 3), history_with(0)).list(edit rng) == [1, 0, 2]
+  expect Ranker.new(:popularity, pinning(3, 3), history_with(0)).list(edit rng) == [3, 0, 1]
+}
+
+test "a pinned video pushes out the lowest video that wasn't drawn as a newcomer" {
+  var rng = random.new(1)
+  expect Ranker.new(:reserved(1), rules(3), history_with(1)).list(edit rng) == [3, 2, 4]
+
+  (video, list) = each((3, [3, 2, 4]), (2, [2, 3, 4]), (1, [1, 3, 4]), (0, [0, 3, 4]))
+  expect Ranker.new(:reserved(1), pinning(video, 3), history_with(1)).list(edit rng) == list
+}
+
+test "a pinned newcomer takes no turn, until its pin ends" {
+  var history = history_with(0), rng = random.new(1)
+  history.upload()
+  var ranker = Ranker.new(:reserved(1), pinning(4, 3), history)
+  expect ranker.list(edit rng) == [4, 3, 2] and ranker.turns[4] == 0
+
+  history.start_next_day()
+  ranker = Ranker.new(:reserved(1), pinning(4, 3), history)
+  expect ranker.list(edit rng) == [3, 2, 4] and ranker.turns[4] == 1
+}
+
+test "newcomers that fill every slot keep them, and the pin gets the first slot that they leave" {
+  var rng = random.new(1)
+  var ranker =
+    Ranker.new(:reserved(2), Rules { ..pinning(0, 2), budget: 2 }, history_with(2), [0, 0, 0, 0, 1])
+  expect ranker.list(edit rng).sorted() == [4, 5]
+  expect ranker.list(edit rng) == [0, 5]
+  expect ranker.list(edit rng) == [0, 3]
+}
+
+test "a pin doesn't lower the bar for weak newcomers" {
+  var history = history_with_bar(), rng = random.new(1)
+  add_video(edit history, 16, 1)
+  add_video(edit history, 990, 0)
+  pinned = Rules { ..pinning(3, 2), drops_weak: true }
+  expect Ranker.new(:reserved(1), pinned, history).list(edit rng) == [3, 0]
+}
+
 const crowd = 20_000
 
 type Place = Int where 0 <= it < crowd

@@ -1,5 +1,6 @@
 import ./belief { Belief }
 import ./model
+import ./rankers { Pin }
 import ./worlds { Shape }
 
 const shape = Shape { viewers: 50, catalog: 12, uploads: 2, days: 10 }
@@ -176,6 +177,58 @@ test "neither option affects popularity, Thompson sampling or the launch" {
   unlimited = run(world, policy, usual_rules, usual)
   expect played.after_launch == unlimited.after_launch
   expect (played.history == unlimited.history) == (policy is not :reserved(_))
+}
+
+test "little worlds with a pin play out as in the plain model" (
+  seed: Int,
+  counts: [Few; 7],
+  place: Size,
+  budget: Budget?,
+  drops_weak: Bool,
+) {
+  [audience, spare, uploads, days, list_size, newcomer_days, pin_days] = counts
+  little = Shape { viewers: audience, catalog: list_size + spare - 1, uploads: uploads - 1, days }
+  world = worlds.invent(little, seed, 1)
+  pin = Pin { video: place % world.videos.size, last_day: pin_days - 1 }
+  rules = Rules { list_size, newcomer_days, budget, drops_weak, pin }
+  for policy in [Policy.popularity, Policy.thompson] {
+    expect_same_as_model(world, policy, rules, usual)
+  }
+
+  for slots in 0..=list_size { expect_same_as_model(world, :reserved(slots), rules, usual) }
+}
+
+test "so does a pinned run with enough looks for newcomers to be dropped" {
+  world = worlds.invent(Shape { viewers: 60, catalog: 10, uploads: 2, days: 12 }, 1, 1)
+  pin = Pin { video: each(0, 9, 10, 17, 33), last_day: 5 }
+  rules = Rules { list_size: 4, newcomer_days: 6, drops_weak: true, pin }
+  for slots in 0..=4 { expect_same_as_model(world, :reserved(slots), rules, usual) }
+}
+
+test "a pinned upload leads every list from its own day through the pin's last" {
+  // Nobody clicks on it, so popularity shows it on no other day.
+  var world = worlds.invent(Shape { ..shape, uploads: 0 }, 1, 1)
+  world.videos.push(worlds.Video { appeal: 0.0, topic: 0, uploaded_on: 4 })
+  (last_day, days_shown) = each((3, 0), (4, 1), (6, 3), (1000, 7))
+  rules = Rules { ..usual_rules, pin: Pin { video: 12, last_day: Size(last_day) } }
+  tally = run(world, :popularity, rules, usual).history.videos[12]
+  expect tally.impressions == 50 * days_shown and tally.looks == F64(tally.impressions)
+}
+
+test "a pin never changes the launch, and one of 0 days changes nothing" (seed: Int, place: Size) {
+  world = worlds.invent(shape, seed, 1)
+  policy = each_policy()
+  unpinned = run(world, policy, usual_rules, usual)
+  for last_day in [0, 1, 1000] {
+    pin = Pin { video: place % world.videos.size, last_day }
+    played = run(world, policy, Rules { ..usual_rules, pin }, usual)
+    expect played.after_launch == unpinned.after_launch
+    expect played.satisfaction[0] == unpinned.satisfaction[0]
+    if last_day == 0 {
+      expect played.history == unpinned.history and played.turns == unpinned.turns
+      expect played.tastes == unpinned.tastes and played.satisfaction == unpinned.satisfaction
+    }
+  }
 }
 
 test "every list adds a look of 1/n^b for its nth slot, from the launch on" (

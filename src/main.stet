@@ -1,6 +1,6 @@
 import cli
 import io
-import ./rankers { Rules }
+import ./rankers { Pin, Rules }
 import ./report
 import ./simulation { Behavior }
 import ./study { Plan }
@@ -10,7 +10,10 @@ import ./worlds { Shape }
 // The upper bound is only there to keep the arithmetic in range. Time or memory runs out first.
 type Count = Int where 0 <= it <= 1_000_000_000
 type Positive = Int where 1 <= it <= 1_000_000_000
+type VideoNumber = Int where it >= 1, "videos are numbered from 1"
 type Exponent = F64 where 0.0 <= it <= F64.max_value(), "can't be negative"
+
+const default_pin_days = 14
 
 // Simulates viewers and a ranker shaping each other, and compares popularity ranking, Thompson
 // sampling and reserved slots for newcomers.
@@ -30,11 +33,18 @@ data Options {
   // keep a newcomer out of the reserved slots on any day when its clicks are well short of what
   // the last click rate in a full list would have given it
   drop_weak: Bool = false,
+  // show this video first in every list, numbered from 1 in upload order, and report whether it
+  // stays on top; it isn't shown before its upload, or where newcomers take every slot
+  pin: VideoNumber? = none,
+  pin_days: Count? = none,        // the last day of --pin, or 0 to pin nothing (default: 14)
   position_bias: Exponent = 1.0,  // viewers look at slot n with a chance of 1 / n^this
   drift: Fraction = 0.005,        // how much of a viewer's interest each click moves to its topic
 }
   where list_size <= catalog, "--list-size is above --catalog, so a list can't be filled",
-    (slots else 0) <= list_size, "--slots is above --list-size"
+    (slots else 0) <= list_size, "--slots is above --list-size",
+    (pin else 0) <= catalog + uploads * days,
+    "--pin is above the number of videos, which is --catalog plus --uploads × --days",
+    pin_days is none or pin is not none, "--pin-days needs --pin"
 
 Options is cli.Cli
 
@@ -48,6 +58,7 @@ fn Options.plan(self) -> Plan {
       newcomer_days: @newcomer_days,
       budget: @budget,
       drops_weak: @drop_weak,
+      pin: @pin.map(number => Pin { video: number - 1, last_day: @pin_days else default_pin_days }),
     },
     behavior: Behavior { position_bias: @position_bias, drift: @drift },
     slots: @slots else @list_size.ceil_div(5),

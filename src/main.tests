@@ -95,6 +95,20 @@ test "the heading then has a line for a budget, and one for dropping weak newcom
   })
 }
 
+test "the heading's last line before the figures is for a pin" with scenarios {
+  (options, lines) = each(
+    ("--pin 1", "Video #1 is pinned first through day 14"),
+    ("--pin 36 --pin-days 0", "Video #36 is pinned first through day 0"),
+    (
+      "--uploads 200 --pin 1234 --pin-days 1000000000 --drop-weak",
+      "Weak newcomers are dropped\nVideo #1234 is pinned first through day 1,000,000,000",
+    ),
+  )
+  with_tool(() => {
+    expect run_command("{small} {options}").stdout.contains("0.005\n{lines}\nFigures are means")
+  })
+}
+
 // The reports in golden/ came from the project's owner, and not from this program.
 fn expect_report(options: Str, expected: [u8]) {
   with_tool(() => {
@@ -204,6 +218,35 @@ test "options that make no sense are refused" with scenarios {
   })
 }
 
+test "a pin has to name one of a world's videos, and --pin-days needs a pin" with scenarios {
+  with_tool(() => {
+    expect run_command("--catalog 15 --uploads 2 --days 12 --pin 40")
+      == refusal("--pin is above the number of videos, which is --catalog plus --uploads × --days")
+    expect run_command("--pin 0") == refusal("--pin: videos are numbered from 1")
+    for days in [0, 3, 14] {
+      expect run_command("--pin-days {days}") == refusal("--pin-days needs --pin")
+    }
+
+    for days in [-1, 1_000_000_001] {
+      expect run_command("--pin 1 --pin-days {days}")
+        == refusal("--pin-days must be 0 to 1000000000")
+    }
+  })
+}
+
+test "even the largest world's last video can be pinned" {
+  most = 1_000_000_000
+  options = Options {
+    slots: none,
+    catalog: most,
+    uploads: most,
+    days: most,
+    pin: most + most * most,
+  }
+
+  expect options.plan().rules.pin == Pin { video: 1_000_000_000_999_999_999, last_day: 14 }
+}
+
 test "each option reaches the plan" {
   options = Options {
     worlds: 1,
@@ -217,6 +260,8 @@ test "each option reaches the plan" {
     newcomer_days: 9,
     budget: 10,
     drop_weak: true,
+    pin: 12,
+    pin_days: 13,
     position_bias: 0.5,
     drift: 0.25,
   }
@@ -225,7 +270,13 @@ test "each option reaches the plan" {
     worlds: 1,
     seed: 2,
     shape: Shape { days: 3, viewers: 4, catalog: 50, uploads: 6 },
-    rules: Rules { list_size: 17, newcomer_days: 9, budget: 10, drops_weak: true },
+    rules: Rules {
+      list_size: 17,
+      newcomer_days: 9,
+      budget: 10,
+      drops_weak: true,
+      pin: Pin { video: 11, last_day: 13 },
+    },
     behavior: Behavior { position_bias: 0.5, drift: 0.25 },
     slots: 8,
   }
@@ -238,10 +289,12 @@ test "odd little worlds get a whole report, with no broken figures" (
   counts: [Few; 8],
   budget: Count?,
   drop_weak: Bool,
+  pin: (Size, Count)?,
   position_bias: Exponent,
   drift: Fraction,
 ) {
   [worlds, days, viewers, spare, uploads, list_size, slots, newcomer_days] = counts
+  videos = list_size + spare - 1 + (uploads - 1) * days
   options = Options {
     worlds,
     seed,
@@ -254,6 +307,8 @@ test "odd little worlds get a whole report, with no broken figures" (
     newcomer_days,
     budget,
     drop_weak,
+    pin: pin.map(((place, _)) => VideoNumber(1 + place % videos)),
+    pin_days: pin.map(((_, last_day)) => last_day),
     position_bias,
     drift,
   }
@@ -283,6 +338,8 @@ fn arguments_in(printed: Str) -> List<Text> {
     ("--position-bias", "Position bias "),
     ("--drift", "drift "),
     ("--budget", "budget is "),
+    ("--pin", "Video #"),
+    ("--pin-days", "through day "),
   ]
 
   // The heading's line about a budget speaks of reserved slots without counting them.
@@ -305,12 +362,13 @@ fn arguments_in(printed: Str) -> List<Text> {
 }
 
 // All the options are drawn, so one that's added later has to be in the report too. Only those
-// that decide how long a run takes are replaced.
+// that decide how long a run takes, or have to fit within those, are replaced.
 test "the options can be read from a report, and give that report again" (
   drawn: Options,
   counts: [Few; 7],
 ) {
   [worlds, days, viewers, spare, uploads, list_size, slots] = counts
+  videos = list_size + spare - 1 + (uploads - 1) * days
   options = Options {
     ..drawn,
     worlds,
@@ -320,6 +378,7 @@ test "the options can be read from a report, and give that report again" (
     uploads: uploads - 1,
     list_size,
     slots: drawn.slots.map(_ => Count(slots % (list_size + 1))),
+    pin: drawn.pin.map(number => VideoNumber(1 + number % videos)),
   }
 
   printed = report.text(study.run(options.plan()))

@@ -23,18 +23,23 @@ pub fn text(study: Study) -> Text {
 
 fn introduction(plan: Plan) -> Text {
   shape = plan.shape
-  var trial_rules = ""
+  var optional_rules = ""
   if plan.rules.budget is some(budget) {
-    trial_rules.add("A video's budget is {counted(budget, "turn")} in the reserved slots\n")
+    optional_rules.add("A video's budget is {counted(budget, "turn")} in the reserved slots\n")
   }
 
-  if plan.rules.drops_weak { trial_rules.add("Weak newcomers are dropped\n") }
+  if plan.rules.drops_weak { optional_rules.add("Weak newcomers are dropped\n") }
+  if plan.rules.pin is some(pin) {
+    last_day = pin.last_day.with_commas()
+    optional_rules.add("Video {video_name(pin.video)} is pinned first through day {last_day}\n")
+  }
+
   """
     Recommendation feedback sandbox
     {counted(plan.worlds, "world")} from seed {plan.seed}, {counted(shape.days, "day")}, {counted(shape.viewers, "viewer")}, lists of {plan.rules.list_size}
     {counted(shape.catalog, "video")} at the launch, then {counted(shape.uploads, "upload")} a day
     Position bias {plan.behavior.position_bias}, drift {plan.behavior.drift}
-    {trial_rules}Figures are means over the worlds, ± one standard error.
+    {optional_rules}Figures are means over the worlds, ± one standard error.
 
     """
 }
@@ -96,7 +101,7 @@ fn undiscovered(study: Study) -> Text {
       examples.push([
         name(trial.policy),
         "{world}",
-        "#{miss.video + 1}",
+        video_name(miss.video),
         Unit.score.format(miss.appeal),
         "{miss.tally.uploaded_on}",
         miss.tally.impressions.with_commas(),
@@ -290,6 +295,8 @@ fn name(policy: Policy) -> Text {
     :reserved(slots) => counted(slots, "reserved slot")
   }
 }
+
+fn video_name(video: Int) -> Text { "#{video + 1}" }
 
 fn budget_name(budget: Size?) -> Text {
   if budget is some(turns) { counted(turns, "turn") } else { "No limit" }

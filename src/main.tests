@@ -198,6 +198,33 @@ test "budgets are compared even in one world, or with no reserved slots" with sc
   )
 }
 
+const with_pin: [u8] = embed "golden/pin.txt"
+const pin_zero_days: [u8] = embed "golden/pin-zero-days.txt"
+const pin_upload: [u8] = embed "golden/pin-upload.txt"
+
+test "--pin adds a section after the one on luck, even with nothing pinned" with scenarios {
+  shape = "--viewers 30 --catalog 15 --uploads 2 --list-size 4 --newcomer-days 1"
+  expect_report("--worlds 3 --days 12 {shape} --pin 7 --pin-days 4", with_pin)
+  expect_report("--worlds 3 --days 12 {shape} --pin 7 --pin-days 0", pin_zero_days)
+  expect_report("--worlds 2 --days 20 {shape} --seed 5 --pin 16", pin_upload)
+}
+
+const pin_with_budget: [u8] = embed "golden/pin-with-budget.txt"
+const pin_throughout: [u8] = embed "golden/pin-throughout.txt"
+
+test "a pin applies to every budget too, and may outlast the run" with scenarios {
+  expect_report(
+    "--worlds 1 --seed 4 --days 8 --viewers 20 --catalog 3 --uploads 0 --list-size 3 --slots 1"
+      + " --budget 30 --drop-weak --pin 2 --pin-days 3",
+    pin_with_budget,
+  )
+  expect_report(
+    "--worlds 2 --seed 15 --days 5 --viewers 25 --catalog 6 --uploads 1 --list-size 3"
+      + " --newcomer-days 1 --pin 6 --pin-days 1000",
+    pin_throughout,
+  )
+}
+
 fn refusal(message: Str) -> CommandResult {
   CommandResult { exit_code: 2, stderr: "feedback-sandbox: {message} (see --help)\n" }
 }

@@ -1,8 +1,10 @@
 // What the report wants to know about one run. Unlike a ranker, this may look at hidden appeal.
 import ./discovery { Discovery }
+import ./history { Tally }
 import ./luck { Contest }
 import ./simulation { Run }
 import ./stats
+import ./worlds { Shape }
 
 // A figure is none if the run doesn't define it, such as a share of no clicks.
 pub data Measures {
@@ -14,6 +16,8 @@ pub data Measures {
   never_shown: F64?,  // as a share of all videos
   newcomer_impressions: F64?,  // for the median upload
   filled: F64?,  // the share of the reserved slots that went to turns
+  pinned_lists: F64?,  // the share of the final quarter's lists that had the pinned video
+  pinned_clicks: F64?,  // its share of that quarter's clicks
   discovery: Discovery,
   contest: Contest,
 }
@@ -21,6 +25,7 @@ pub data Measures {
 pub fn of(run: Run) -> Measures {
   tallies = run.history.videos
   clicks = tallies.map(tally => tally.clicks)
+  contest = luck.of(run)
   Measures {
     satisfaction: stats.mean(run.satisfaction[1..]),
     final_satisfaction: stats.mean(run.satisfaction[run.world.shape.final_quarter()..]),
@@ -35,8 +40,10 @@ pub fn of(run: Run) -> Measures {
     never_shown: stats.share(tallies.count(tally => tally.impressions == 0), tallies.size),
     newcomer_impressions: stats.median(run.newcomer_impressions.map(count => F64(count))),
     filled: filled_share(run),
+    pinned_lists: pinned_share(run, tally => tally.impressions, final_lists(run.world.shape)),
+    pinned_clicks: pinned_share(run, tally => tally.clicks, contest.all_clicks),
     discovery: discovery.of(run),
-    contest: luck.of(run),
+    contest,
   }
 }
 
@@ -44,6 +51,23 @@ fn filled_share(run: Run) -> F64? {
   :reserved(slots) = run.policy else return none
   shape = run.world.shape
   stats.share(run.turns.sum(turns => Int(turns)), slots * shape.viewers * shape.days)
+}
+
+// No list repeats a video, so each of a video's impressions is in a different one of these.
+fn final_lists(shape: Shape) -> Int { shape.viewers * (shape.days + 1 - shape.final_quarter()) }
+
+// Returns what the pinned video added to a count in the final quarter, as a share of `whole`.
+fn pinned_share(run: Run, count: fn(Tally) -> Int, whole: Int) -> F64? {
+  pin = try run.rules.pin
+
+  // It may have been uploaded within that quarter.
+  earlier = if run.before_final_quarter.videos.get(pin.video) is some(tally) {
+    count(tally)
+  } else {
+    0
+  }
+
+  stats.share(count(run.history.videos[pin.video]) - earlier, whole)
 }
 
 pub fn Measures.missed_share(self) -> F64? { stats.share(@discovery.missed.size, @discovery.good) }

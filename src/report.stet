@@ -2,7 +2,7 @@
 import unicode
 import ./discovery { Miss }
 import ./measures { Measures }
-import ./rankers { Policy }
+import ./rankers { Pin, Policy }
 import ./stats
 import ./study { Plan, Study, Trial, best }
 
@@ -15,8 +15,9 @@ pub fn text(study: Study) -> Text {
     concentration(study),
     undiscovered(study),
     luck(study),
-    exploration(study),
   ]
+  if study.plan.rules.pin is some(pin) { sections.push(pinned(study, pin)) }
+  sections.push(exploration(study))
   if not study.budgets.is_empty() { sections.push(budgets(study)) }
   sections.join("\n")
 }
@@ -150,6 +151,21 @@ fn luck(study: Study) -> Text {
   }
 
   section("DOES EARLY LUCK OUTWEIGH QUALITY?", notes, rows)
+}
+
+fn pinned(study: Study, pin: Pin) -> Text {
+  notes =
+    "These are video {video_name(pin.video)}'s shares of the final quarter's lists and clicks."
+  var rows: Rows = [["Ranker", "Lists", "Clicks"]]
+  for trial in study.compared {
+    rows.push([
+      name(trial.policy),
+      cell(trial, :percent, world => world.pinned_lists),
+      cell(trial, :percent, world => world.pinned_clicks),
+    ])
+  }
+
+  section("DOES A PINNED VIDEO STAY ON TOP?", notes, rows)
 }
 
 fn exploration(study: Study) -> Text {

@@ -59,8 +59,9 @@ pub fn start_with(ranked: [VideoId], first: VideoId) -> List<VideoId> {
 
 // Gives the last slots of a ranked list to `picks`. A pick that's already in the list moves there,
 // and the lowest of the other videos drop out to make room.
-pub fn end_with(ranked: [VideoId], picks: [VideoId]) -> List<VideoId> {
-  require picks.size <= ranked.size
+pub fn end_with(take list: List<VideoId>, picks: [VideoId]) -> List<VideoId> {
+  require picks.size <= list.size
+  spec ranked = old list
   claim result.size == ranked.size
   claim result[ranked.size - picks.size..] == picks
   claim every video in result { ranked.has(video) or picks.has(video) }
@@ -68,12 +69,12 @@ pub fn end_with(ranked: [VideoId], picks: [VideoId]) -> List<VideoId> {
     result.all_distinct(video => video)
   }
 
-  var list = copy ranked
+  unreserved = list.size - picks.size
   for pick in picks {
     if list.find(pick) is some(slot) { _ = list.remove(slot) }
   }
 
-  list.truncate(ranked.size - picks.size)
+  list.truncate(unreserved)
   list.extend(picks)
   list
 }

@@ -50,6 +50,14 @@ pub fn top(scores: [F64], size: Size) -> List<VideoId> {
 // Gives the first slot of a ranked list to `first`. If it's already in the list it moves up, and
 // otherwise the lowest video drops out.
 pub fn start_with(ranked: [VideoId], first: VideoId) -> List<VideoId> {
+  claim result.size == ranked.size
+  claim if not result.is_empty() { result[0] == first }
+  claim every video in result { ranked.has(video) or video == first }
+  claim if ranked.all_distinct(video => video) {
+    result.all_distinct(video => video)
+      and result == ([first] + ranked.filter(video => video != first))[..ranked.size]
+  }
+
   var list = copy ranked
   if list.find(first) is some(slot) { _ = list.remove(slot) }
   list.insert(0, first)

@@ -73,6 +73,11 @@ pub spec fn is_eligible(
     and tally.uploaded_on <= history.today < tally.uploaded_on + rules.newcomer_days
     and has_turns_left(video, turns, rules.budget)
     and not (rules.drops_weak and is_doing_badly(video, history, chart))
+    and not is_pinned(video, history.today, rules.pin)
+}
+
+pub spec fn is_pinned(video: Int, day: Int, pin: Pin?) -> Bool {
+  pin is some(given) and given.video == video and 1 <= day <= given.last_day
 }
 
 pub spec fn has_turns_left(video: Int, turns: [Size], budget: Size?) -> Bool {
@@ -183,16 +188,33 @@ pub fn Ranker.list(edit self, edit rng: Rng) -> List<VideoId> {
   claim every video, taken in @turns { taken == (old @turns)[video] + turns_given(video) }
   claim @is_later(old self)
 
+  // A pinned video that's online comes first, unless those slots are the whole list.
+  claim every video in 0..@history.videos.size {
+    if is_pinned(video, @history.today, @rules.pin) and reserved < result.size {
+      result[0] == video
+    }
+  }
+
   // Every video online has competed for the other slots.
-  claim if @policy is :popularity { has_best_scores(result, @policy, @history) }
+  claim if @policy is :popularity {
+    last Ranker.with_pin(_, ranked) returned led
+      and led == result
+      and has_best_scores(ranked, @policy, @history)
+  }
+
   claim if @policy is :reserved(_) {
-    last lists.end_with(ranked, _) returned ended
+    last Ranker.with_pin(_, ranked) returned led
+      and last lists.end_with(given, _) returned ended
+      and given == led
       and ended == result
       and has_best_scores(ranked, @policy, @history)
   }
 
   claim if @policy is :thompson {
-    last Ranker.draws returned draws and lists.has_best(result, draws)
+    last Ranker.draws returned draws
+      and last Ranker.with_pin(_, ranked) returned led
+      and led == result
+      and lists.has_best(ranked, draws)
   }
 
   match @policy {
@@ -211,6 +233,18 @@ pub fn Ranker.list(edit self, edit rng: Rng) -> List<VideoId> {
 
 // Returns a ranking with today's pinned video first, if there is one.
 fn Ranker.with_pin(self, take ranked: List<VideoId>) -> List<VideoId> {
+  proved require lists.is_valid(ranked, @history.videos.size)
+  claim lists.is_valid(result, @history.videos.size) and result.size == (old ranked).size
+
+  // The others keep their order, and only the lowest can drop out. With no pin, nothing changes.
+  claim if @rules.pin is some(pin)
+      and 0 <= pin.video < @history.videos.size
+      and is_pinned(pin.video, @history.today, @rules.pin) {
+    result == ([pin.video] + (old ranked).filter(video => video != pin.video))[..result.size]
+  } else {
+    result == old ranked
+  }
+
   if @rules.pinned(@history) is some(video) { lists.start_with(ranked, video) } else { ranked }
 }
 

@@ -58,6 +58,7 @@ spec fn Run.is_eligible(self, id: Int, ranker: Ranker) -> Bool {
     and video.uploaded_on <= @history.today < video.uploaded_on + @rules.newcomer_days
     and rankers.has_turns_left(id, ranker.turns, @rules.budget)
     and not (@rules.drops_weak and rankers.is_doing_badly(id, ranker.history, ranker.chart))
+    and not rankers.is_pinned(id, @history.today, @rules.pin)
 }
 
 // True if the list's reserved slots all have eligible newcomers, as far as there are enough.
@@ -67,6 +68,19 @@ spec fn Run.keeps_reserved_slots(self, list: [VideoId], ranker: Ranker) -> Bool 
   every slot in list.size - min(min(slots, list.size), eligible)..list.size {
     @is_eligible(list[slot], ranker)
   }
+}
+
+// True if the list starts with today's pinned video, once that's uploaded. The only excuse is that
+// every slot is reserved, and has an eligible newcomer.
+spec fn Run.keeps_pin(self, list: [VideoId], ranker: Ranker) -> Bool {
+  pin = @rules.pin else return true
+  video = @world.videos.get(pin.video) else return true
+  if not (max(1, video.uploaded_on) <= @history.today <= pin.last_day) { return true }
+  list.is_empty()
+    or list[0] == pin.video
+    or (@policy is :reserved(slots)
+      and slots >= list.size
+      and every id in list { @is_eligible(id, ranker) })
 }
 
 spec fn turns_of(video: VideoId, turns: [Size]) -> Int { turns.get(video) else 0 }
@@ -227,6 +241,7 @@ fn Run.show(edit self, viewer: Size, list: [VideoId], ranker: ProofOnly<Ranker>)
   proved require @is_up_to_date()
   proved require list.size == min(@rules.list_size, @history.videos.size)
   proved require @history.today == 0 or @keeps_reserved_slots(list, ranker)
+  proved require @keeps_pin(list, ranker)
   claim @history.videos.size == (old @history).videos.size
   claim @history.today == (old @history).today
 

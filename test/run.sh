@@ -57,6 +57,28 @@ grep -q "^  10,000,000,000 turns " unreached
 "$PROGRAM" --drop-weak > dropped
 below "$(figure dropped EXPLORATION "2 reserved slots" 3)" "$(figure report EXPLORATION "2 reserved slots" 3)"
 
+# A pin of 0 days only adds a line to the heading, and its own section.
+"$PROGRAM" --pin 7 --pin-days 0 > unpinned
+sed -e '/^Video #7 is pinned/d' -e '/^DOES A PINNED/,/^HOW MUCH/{/^HOW MUCH/!d;}' unpinned | cmp - report
+
+# Only popularity keeps an ordinary video on top once its pin has ended.
+"$PROGRAM" --pin 7 > pinned
+[ "$(figure pinned PINNED Popularity 3)" = 100 ]
+for ranker in "Thompson sampling" "2 reserved slots"; do
+  below "$(figure pinned PINNED "$ranker" 3)" "$(figure pinned PINNED Popularity 3)"
+done
+
+# The last upload is pinned on just its own day, which is one of the final quarter's 30.
+"$PROGRAM" --pin 560 --pin-days 1000000000 > last
+for ranker in Popularity "Thompson sampling" "2 reserved slots"; do
+  [ "$(figure last PINNED "$ranker" 3)" = 3 ]
+done
+
+# Newcomers that fill every slot leave no room for a pin.
+"$PROGRAM" --worlds 2 --slots 10 --pin 7 --pin-days 120 > crowded
+[ "$(figure crowded PINNED Popularity 3)" = 100 ]
+[ "$(figure crowded PINNED "10 reserved slots" 3)" = 0 ]
+
 # A year, with a larger catalog and longer lists.
 "$PROGRAM" --worlds 2 --days 365 --catalog 1000 --uploads 5 --list-size 30 > year
 grep -q "satisfaction was highest with" year

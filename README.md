@@ -14,6 +14,7 @@ that were never discovered, whether luck beat quality, and how many slots newcom
     out/feedback-sandbox --slots 1 --uploads 10    # less exploration, shared by more videos
     out/feedback-sandbox --drift 0 --seed 7        # other worlds, whose tastes never change
     out/feedback-sandbox --budget 100 --drop-weak  # end trials early, and compare budgets
+    out/feedback-sandbox --pin 7 --pin-days 30     # feature a video, and see if it stays on top
     out/feedback-sandbox --help
 
 Here is one of the default report's five sections:
@@ -45,7 +46,7 @@ ranking.
 drawn for a reserved slot in one list, even if it had also earned an ordinary slot there. After its
 last turn, it's ineligible from the very next list. N is from 0 to a billion.
 
-The report then ends with a sixth section, which compares the budgets N÷10, N÷3, N, 3N and 10N and
+The report then ends with another section, which compares the budgets N÷10, N÷3, N, 3N and 10N and
 no limit, each with `--slots` reserved slots and the other options as given. Its column Filled is all
 turns divided by slots × viewers × days. Trial counts ordinary impressions too, so it can be above
 the budget.
@@ -54,6 +55,34 @@ the budget.
 of the last video in a full list of the best click rates, and E is a newcomer's looks so far times
 the bar. If its clicks so far are fewer than E − √E, it's ineligible that day. An untried video is
 never weak, and a weak one may come back on a later day, with whatever budget it had left.
+
+## Pinning a video
+
+**`--pin N`** shows video #N first in the lists of days 1 to D, under every ranker in every section.
+Videos are numbered as in "Best ones missed", from 1 to `--catalog` plus `--uploads` × `--days`.
+
+**`--pin-days D`** is from 0 to a billion, and 14 by default. It needs `--pin`. With 0, nothing is
+pinned, which gives a report to compare with. The launch day is never affected.
+
+Rankers rank and draw as usual, except that a video isn't an eligible newcomer while it's pinned. If
+the pinned video would have been in a list anyway, it moves up. Otherwise the lowest video that
+wasn't drawn as a newcomer drops out. The others keep their order. Its impressions and clicks count
+like any others. Two kinds of list go without it:
+
+- Those from before its upload. The pin still ends on day D, so a later upload is never pinned.
+- Those whose every slot is reserved and has a newcomer. With the default options, that's all the
+  lists of the row "10 reserved slots".
+
+A section follows the one on luck. Lists is the share of the final quarter's lists that had the video
+in any slot, and Clicks is its share of that quarter's clicks. This is from `--pin 7`:
+
+    DOES A PINNED VIDEO STAY ON TOP?
+    These are video #7's shares of the final quarter's lists and clicks.
+
+      Ranker               Lists  Clicks
+      Popularity         100% ±0   2% ±1
+      Thompson sampling    0% ±0   0% ±0
+      2 reserved slots     0% ±0   0% ±0
 
 ## The model
 
@@ -73,8 +102,8 @@ never weak, and a weak one may come back on a later day, with whatever budget it
 
 The results describe this model, and not a real site. As you read them, keep these in mind:
 
-- Popularity can never replace the launch's leaders, so its luck figures mostly show how noisy the
-  launch was.
+- Without a pin, popularity can never replace the launch's leaders, so its luck figures mostly show
+  how noisy the launch was.
 - Reserved slots differ from popularity in two ways, so compare with the row for 0 reserved slots to
   see what the slots themselves add.
 - Even a ranker that knew every appeal would leave some good videos undiscovered, about 12% with the
@@ -94,11 +123,13 @@ Proved, of every list that a viewer is shown:
 - The videos in those slots take one turn each, and no others do. So with `--drop-weak`, a newcomer
   that was weak that morning takes none. The bar is the rate of the ranking's last video, and that
   this is the lowest of the best is only tested.
+- From day 1 through the pin's last day, it starts with the pinned video if that has been uploaded,
+  unless every slot is reserved and has an eligible newcomer. The pinned video takes no turn then.
 - It's just what the ranker returned, in the same order.
 - It adds one impression to each of its videos, and none to any other.
 - Showing it changes nobody else's taste, and changes the viewer's only if they click.
 
-Proved of the rankers, however large the catalog:
+Proved of the rankings, before any pin, however large the catalog:
 
 - Popularity leaves out no video online that has more clicks than one it shows.
 - The ranking that fills the unreserved slots leaves out none with a better click rate.
@@ -106,6 +137,9 @@ Proved of the rankers, however large the catalog:
 
 The last two assume that rates and draws are numbers, and not NaN. That, their arithmetic, the order
 within a list, and which of the ranking's videos make way for newcomers, are only tested.
+
+It's also proved that a pin keeps a ranking's other videos in order and pushes out at most the lowest,
+and that a ranking is left as it is on a day when nothing is pinned.
 
 Also proved, for every input:
 
@@ -135,13 +169,14 @@ Only tested:
 - Changing appeal or tastes that no click reveals makes no difference to what's shown.
 - Whole runs match a slow, plain model (src/model.tests), whose rankers see just the history as it
   stood that morning, and the turns so far. That covers the order of each list, the clicks, the drift
-  of tastes, satisfaction and newcomers' trials, with and without a budget and `--drop-weak`. The
-  model shares the history, Thompson sampling's draws and the arithmetic of tastes, which have their
-  own tests.
+  of tastes, satisfaction and newcomers' trials, with and without a budget, `--drop-weak` and a pin.
+  The model shares the history, Thompson sampling's draws and the arithmetic of tastes, which have
+  their own tests.
 - A budget that's never reached changes no figure, and neither option affects popularity, Thompson
   sampling or the launch.
-- The measures, including taste shift and luck, match their definitions in small generated worlds.
-  Filled is checked on examples.
+- A pin never changes the launch day's results, and with `--pin-days 0` it changes no other section.
+- The measures, including taste shift, luck and a pinned video's shares, match their definitions in
+  small generated worlds. Filled is checked on examples.
 - Among 20,000 videos, each ranker shows the best one first wherever it is, and the good videos are
   found wherever they are.
 - Newcomers get even chances, and appeal, topics, tastes and draws have the right distributions.

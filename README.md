@@ -69,7 +69,7 @@ the pinned video would have been in a list anyway, it moves up. Otherwise the lo
 wasn't drawn as a newcomer drops out. The others keep their order. Its impressions and clicks count
 like any others. Two kinds of list go without it:
 
-- Those from before its upload. The pin still ends on day D, so a later upload is never pinned.
+- Those from before its upload. The pin still ends on day D, even if the upload comes after that.
 - Those whose every slot is reserved and has a newcomer. With the default options, that's all the
   lists of the row "10 reserved slots".
 

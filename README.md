@@ -113,16 +113,17 @@ The results describe this model, and not a real site. As you read them, keep the
 
 ## What's proved, and what's only tested
 
+The proofs start from a run's settings. Getting those from the command line, including which video
+`--pin N` means, is only tested. So are the report's figures, rows and advice.
+
 Proved, of every list that a viewer is shown:
 
 - It doesn't repeat a video, or include one before its upload day.
 - It's full whenever enough videos have been uploaded. No upload goes online late.
 - After the launch, in a run with reserved slots, its last slots go to eligible newcomers whenever
-  there are enough for that list. If there are too few, every one of them gets a slot. This goes by
-  the world's own upload dates, the run's settings, the turns given so far and that morning's record.
-- The videos in those slots take one turn each, and no others do. So with `--drop-weak`, a newcomer
-  that was weak that morning takes none. The bar is the rate of the ranking's last video, and that
-  this is the lowest of the best is only tested.
+  there are enough for that list. If there are too few, every one of them gets a slot.
+- Those newcomers take one turn each, and no other video does. With `--drop-weak`, a newcomer that
+  was weak that morning takes none. That the bar for being weak has the right value is only tested.
 - From day 1 through the pin's last day, it starts with the pinned video if that has been uploaded,
   unless every slot is reserved and has an eligible newcomer. The pinned video takes no turn then.
 - It's just what the ranker returned, in the same order.
@@ -135,11 +136,13 @@ Proved of the rankings, before any pin, however large the catalog:
 - The ranking that fills the unreserved slots leaves out none with a better click rate.
 - Thompson sampling draws once from each video's own record, and leaves out none with a better draw.
 
-The last two assume that rates and draws are numbers, and not NaN. That, their arithmetic, the order
-within a list, and which of the ranking's videos make way for newcomers, are only tested.
+The last two assume that no rate or draw is NaN. Working out the rates and draws is only tested.
 
-It's also proved that a pin keeps a ranking's other videos in order and pushes out at most the lowest,
-and that a ranking is left as it is on a day when nothing is pinned.
+It's also proved that adding a pin to a ranking keeps its other videos in order and pushes out at most
+the last, and that nothing changes on a day with no pin.
+
+That a ranking puts its best videos first is only tested. So is what happens to it when newcomers are
+added, with or without a pin: that the lowest videos make way, and the rest keep their order.
 
 Also proved, for every input:
 
@@ -148,21 +151,23 @@ Also proved, for every input:
 - Each viewer gets exactly one list on the launch day, and on each day after it.
 - A run's impressions and clicks add up to just those that were recorded as lists were shown. An
   upload starts with none.
-- A recorded impression adds its slot's share of a look, and the shares in a ranker's history come
-  from the run's position bias alone. That the share is 1/n^b is only tested.
-- A study compares popularity, Thompson sampling and the chosen number of reserved slots. Each of
-  those, and each step of the sweep, is measured by running that ranker in the same worlds with the
-  same settings. So is each budget that's compared, with the chosen number of slots and only the
-  budget changed. Choosing those budgets, getting the settings from the command line, and getting the
-  results into the right rows, are only tested.
+- An impression counts as part of a look, and how much depends only on its slot and the position bias.
+  That it's 1/n^b for slot n and bias b is only tested.
+- A report compares popularity, Thompson sampling and the chosen number of reserved slots. Those, and
+  the other slot counts that are tried, all run in the same worlds with the same settings. Budgets are
+  compared in those worlds too, with the chosen number of slots and only the budget changed. Choosing
+  which other slot counts and budgets to try is only tested.
 - Of the good videos from before the final quarter, exactly those with less than one click for every
-  four viewers count as undiscovered. Finding the good videos, and the final quarter's first day, is
-  only tested.
+  four viewers are called undiscovered. Finding and counting the good videos, and finding the final
+  quarter's first day, are only tested.
 
-Enforced by the compiler: a ranker can't call the code that knows appeal or tastes, directly or
-through another module. It's proved to be made from just its settings, a history of uploads,
-impressions and clicks, and the turns that it gave. That no hidden data reaches it by another route,
-such as a new argument for each visit, is only tested.
+Rankers and hidden appeal:
+
+- It's proved that a ranker is made from just its settings, the turns that it gave, and a history of
+  uploads, impressions and clicks.
+- The compiler stops a ranker from calling the code that knows appeal or tastes. It wouldn't stop a
+  call through src/main.stet, which has nothing that a ranker can call today.
+- That no hidden data reaches a ranker by another route is only tested.
 
 Only tested:
 

@@ -49,3 +49,56 @@ These follow NOTES.md, so they aren't counted as bugs. Each could mislead a read
 4. **Should the compiler also keep rankers from calling src/main.stet?** No line of package.stet
    covers it. In a scratch copy, a ranker read a video's appeal through a new public function there,
    and `stet check` passed. The committed code does no such thing.
+
+## 2027-01-07, a second review, of commit cf99eb4
+
+The code is the same as above, so that review's bug and questions still stand.
+
+### What was tried
+
+- 1,500 random small settings, with every impression logged in a scratch copy. A separate script
+  checked the lists against the rules and the ticket, and worked out every table, missed video and
+  choice of slots or budget again. All 112,069 figures matched. The advice differed once, as in the
+  bug below. Of Thompson sampling's lists, it checked only repeats, upload days and the pin.
+- The same settings in the release build, and in the scratch copy on one core. The reports are the same.
+- 35 odd command lines, such as repeated options, `1,000`, `0,5`, `#7` and bytes that aren't UTF-8,
+  and seeds that differ only in their sign or high bits. The advice's trial matches its table's.
+- Runs of the full 120 days with lists of up to 1,000, which took 50 seconds, and README.md's year,
+  which took 30. A high drift or a tiny budget costs little more. Refused memory gives exit code 102.
+- The advice from 100 seeds, against that from 400 or 600 worlds, with and without a budget.
+- A separate model of a ranker that knows every appeal. It leaves 12% undiscovered, as README.md says.
+
+### Bugs
+
+No new kind of bug was found, but the one above reaches further than was reported.
+
+**1. Where all budgets tie, their advice can pick a winner too.** It's as minor as the bug with slot
+counts, and was also only seen in control runs.
+
+    --catalog 10 --uploads 0 --position-bias 0 --drift 0 --days 7 --budget 100 --seed 21
+
+- The right answer is "highest with 10 turns". Every list has the same ten videos, at full attention
+  and with fixed tastes, so every budget has the same satisfaction. NOTES.md gives a tie to the
+  earliest row.
+- The run shows 9.0 ±0.5 in every row, and says "satisfaction was highest with 1,000 turns". Seeds 1
+  to 40 give 5 wrong winners.
+
+### For the owner to decide
+
+These follow NOTES.md too, so they aren't counted as bugs. The numbers go on from those above.
+
+5. **Should the bar for "discovered" follow the list's size and the position bias?** It's always one
+   click for four viewers, which a video low in a list may not reach however often it's shown. A
+   ranker that knew every appeal would leave about 42% undiscovered with `--list-size 50`, and 44% with
+   `--position-bias 2`. Thompson sampling gets 50% and 49% there, which looks far worse than its
+   default 23%, but is closer to that ranker. With `--catalog 10 --uploads 0 --days 14`, every video
+   is in every list, and 61% are "never discovered". README.md only gives the default's 12%.
+6. **Should "clearly worse" allow for the winner being the best of eleven rows?** Its margin is right
+   for two rows chosen beforehand, where README.md gives 1 wrong call in 40. With `--budget 100`, 600
+   worlds (`--seed 999`) put 4 slots first, and can't tell 2 to 8 apart. But with 8 worlds, seeds 1 to
+   100 call 4 slots clearly worse 9 times, and 8 slots 15 times. `--budget 100 --seed 4` recommends 10
+   slots and rules out only 0 and 4. Without a budget, the best count was ruled out just once.
+7. **Should a world with no lucky videos count as one where luck didn't win?** With `--catalog 10`,
+   the launch's ten videos are both top tens, so there's no contest. Popularity shows those ten for
+   good, never shows an upload, and misses 81% of the good videos. Yet its luck row says 0%, 0% and
+   "0 of 8", which reads as "being shown first didn't matter", where "n/a" wouldn't.

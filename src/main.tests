@@ -99,9 +99,11 @@ test "the heading's last line before the figures is for a pin" with scenarios {
   (options, lines) = each(
     ("--pin 1", "Video #1 is pinned first through day 14"),
     ("--pin 36 --pin-days 0", "Video #36 is pinned first through day 0"),
+    ("--pin 15", "Video #15 is pinned first through day 14"),
+    ("--pin 16 --pin-days 2", "Video #16 is pinned first from day 2 through day 2"),
     (
       "--uploads 200 --pin 1234 --pin-days 1000000000 --drop-weak",
-      "Weak newcomers are dropped\nVideo #1234 is pinned first through day 1,000,000,000",
+      "Weak newcomers are dropped\nVideo #1234 is pinned first from day 7 through day 1,000,000,000",
     ),
   )
   with_tool(() => {
@@ -258,6 +260,13 @@ test "a pin has to name one of a world's videos, and --pin-days needs a pin" wit
       expect run_command("--pin 1 --pin-days {days}")
         == refusal("--pin-days must be 0 to 1000000000")
     }
+  })
+}
+
+test "a pin that would end before its video's upload is refused" with scenarios {
+  with_tool(() => {
+    expect run_command("--pin 274")
+      == refusal("video #274 isn't uploaded until day 25, so --pin-days has to reach that day")
   })
 }
 

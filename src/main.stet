@@ -66,6 +66,13 @@ fn Options.plan(self) -> Plan {
 }
 
 fn main() -> u8 {
+  // A pin that's reported on has begun by its last day, unless it's one of 0 days.
+  claim before study.run(plan) {
+    plan.rules.pin is not some(pin)
+      or pin.last_day == 0
+      or plan.upload_day(pin.video) <= pin.last_day
+  }
+
   options = cli.read<Options>("feedback-sandbox") catch e { return cli.report(e) }
   io.write_stdout(report.text(study.run(options.plan()))) catch e {
     return io.report(1, "feedback-sandbox: the report was lost: {e}")

@@ -354,6 +354,34 @@ test "odd little worlds get a whole report, with no broken figures" (
   expect not output.lower_ascii().contains("nan") and not output.lower_ascii().contains("inf")
 }
 
+test "a pin's heading starts on the first day that it's online, or the pin is refused" (
+  counts: [Few; 4],
+  place: Size,
+) with scenarios {
+  [catalog, more_uploads, days, last_day] = counts
+  shape = Shape { viewers: 1, catalog, uploads: more_uploads - 1, days }
+  world = worlds.invent(shape, 1, 1)
+  video = place % world.videos.size
+  upload_day = world.videos[video].uploaded_on
+  first_day = List.filled_by(last_day, at => at + 1).first_where(day => day >= upload_day)
+  options = "--worlds 1 --viewers 1 --list-size 1 --catalog {catalog} --uploads {shape.uploads}"
+    + " --days {days} --pin {video + 1}"
+  with_tool(() => {
+    expect run_command("{options} --pin-days 0").stdout.contains(" first through day 0\n")
+
+    printed = run_command("{options} --pin-days {last_day}")
+    match first_day {
+      none => {
+        expect printed.exit_code == 2 and printed.stdout == ""
+        expect printed.stderr.contains(" day {upload_day},")
+          and printed.stderr.contains("--pin-days")
+      }
+      some(1) => expect printed.stdout.contains(" first through day {last_day}\n")
+      some(day) => expect printed.stdout.contains(" first from day {day} through day {last_day}\n")
+    }
+  })
+}
+
 // Reads a command line from a report, as a person would.
 fn arguments_in(printed: Str) -> List<Text> {
   // Each option's value is the word that ends where these words first appear.

@@ -15,6 +15,9 @@ pub data Plan {
   slots: Size,  // for the reserved-slots ranker
 }
 
+// That's the same in all of the plan's worlds.
+pub fn Plan.upload_day(self, video: Int) -> Int { @shape.upload_day(video) }
+
 fn Plan.with_budget(self, budget: Size?) -> Plan {
   Plan { ..self, rules: Rules { ..@rules, budget } }
 }

@@ -12,6 +12,13 @@ pub data Shape {
 // The first day of the last quarter of the days. By then, a ranker has had time to settle.
 pub fn Shape.final_quarter(self) -> Size { @days + 1 - @days.ceil_div(4) }
 
+// Videos are numbered from 0, in the order of their upload.
+pub fn Shape.upload_day(self, video: Int) -> Int {
+  require video < @catalog or @uploads > 0
+
+  if video < @catalog { 0 } else { (video - @catalog) / @uploads + 1 }
+}
+
 pub data Video { appeal: F64, topic: Topic, uploaded_on: Size }
 
 pub data World {
@@ -33,6 +40,8 @@ pub spec fn is_in_upload_order(videos: [Video]) -> Bool {
 pub fn invent(shape: Shape, seed: Int, number: Int) -> World {
   claim is_in_upload_order(result.videos)
   claim result.shape == shape and result.tastes.size == shape.viewers
+  claim result.videos.size == shape.catalog + shape.uploads * shape.days
+  claim every id, video in result.videos { video.uploaded_on == shape.upload_day(id) }
 
   var seeds = random.stream(seed, number)
   var taste_rng = random.new(seeds.next()), video_rng = random.new(seeds.next())

@@ -2,16 +2,10 @@
 
 ## Open questions about the spec
 
-A pin is meant to be first in every list on days 1 to D. In two cases that would break a rule below,
-so the rule is kept. The ticket's cases show neither.
-
 - **Should a pin ever take a reserved slot?** If every slot is reserved and there are enough eligible
   newcomers to fill them, no video can drop out without breaking rule 5. That list goes to the
   newcomers, and doesn't have the pinned video. With the default options, this happens throughout the
   sweep's last row, "10 reserved slots".
-- **Should a late upload's pin last longer?** `--pin` may name a video that's uploaded after day 1.
-  By rule 3 it's only pinned from its upload day. The pin still ends on day D, so a video that's
-  uploaded after that is never pinned, though the heading and its section are the same.
 
 ## Rules that must always hold
 
@@ -49,6 +43,8 @@ so the rule is kept. The ticket's cases show neither.
   Thompson sampling or the launch day. The heading has a line for each one that's given.
 - A pin only moves the bar for weak newcomers through its impressions and clicks: the bar comes from
   the best click rates, and not from the list with the pin in it.
+- The heading only gives a pin's first day for an upload on days 2 to `--pin-days`. Its days have
+  commas, but the day in the message that refuses a pin has none, so that it can be typed in.
 - A pinned video stays ineligible even in a list that has no room for it. When the pin ends, it's
   eligible for whatever newcomer days it has left.
 - The pinned video's Lists and Clicks cover the whole final quarter, including any days when it was

@@ -58,20 +58,24 @@ never weak, and a weak one may come back on a later day, with whatever budget it
 
 ## Pinning a video
 
-**`--pin N`** shows video #N first in the lists of days 1 to D, under every ranker in every section.
-Videos are numbered as in "Best ones missed", from 1 to `--catalog` plus `--uploads` × `--days`.
+**`--pin N`** shows video #N first in the lists of days 1 to D, from its upload on, under every ranker
+in every section. Videos are numbered as in "Best ones missed", from 1 to `--catalog` plus
+`--uploads` × `--days`.
 
 **`--pin-days D`** is from 0 to a billion, and 14 by default. It needs `--pin`. With 0, nothing is
-pinned, which gives a report to compare with. The launch day is never affected.
+pinned, which gives a report to compare with. Any other D that's before the video's upload is a bad
+option, and the message gives the upload day. The launch day is never affected. For an upload on days
+2 to D, the heading says when the pin starts, as with `--pin 274 --pin-days 30`:
+
+    Video #274 is pinned first from day 25 through day 30
 
 Rankers rank and draw as usual, except that a video isn't an eligible newcomer while it's pinned. If
 the pinned video would have been in a list anyway, it moves up. Otherwise the lowest video that
 wasn't drawn as a newcomer drops out. The others keep their order. Its impressions and clicks count
-like any others. Two kinds of list go without it:
+like any others.
 
-- Those from before its upload. The pin still ends on day D, even if the upload comes after that.
-- Those whose every slot is reserved and has a newcomer. With the default options, that's all the
-  lists of the row "10 reserved slots".
+A list has no room for the pin if its every slot is reserved and has a newcomer. With the default
+options, that's all the lists of the row "10 reserved slots".
 
 A section follows the one on luck. Lists is the share of the final quarter's lists that had the video
 in any slot, and Clicks is its share of that quarter's clicks. This is from `--pin 7`:
@@ -146,6 +150,8 @@ added, with or without a pin: that the lowest videos make way, and the rest keep
 
 Also proved, for every input:
 
+- No report is made for a pin of a day or more that would end before its video's upload. That every
+  other pin is accepted, and the heading's days, are only tested.
 - No video has more clicks than impressions.
 - No video gets more turns than its budget, within a day or over a whole run.
 - Each viewer gets exactly one list on the launch day, and on each day after it.

@@ -36,7 +36,9 @@ data Options {
   // show this video first in every list, numbered from 1 in upload order, and report whether it
   // stays on top; it isn't shown before its upload, or where newcomers take every slot
   pin: VideoNumber? = none,
-  pin_days: Count? = none,        // the last day of --pin, or 0 to pin nothing (default: 14)
+  // the last day of --pin, which can't be before that video's upload, or 0 to pin nothing
+  // (default: 14)
+  pin_days: Count? = none,
   position_bias: Exponent = 1.0,  // viewers look at slot n with a chance of 1 / n^this
   drift: Fraction = 0.005,        // how much of a viewer's interest each click moves to its topic
 }
@@ -65,6 +67,23 @@ fn Options.plan(self) -> Plan {
   }
 }
 
+fn read_plan() -> Plan {
+  plan = cli.read<Options>("feedback-sandbox").plan()
+
+  // This isn't a `where` of the options, whose message couldn't give the day.
+  if plan.rules.pin is some(pin) {
+    day = plan.upload_day(pin.video)
+    if 1 <= pin.last_day < day {
+      fail cli.invalid(
+        "feedback-sandbox",
+        "video #{pin.video + 1} isn't uploaded until day {day}, so --pin-days has to reach that day",
+      )
+    }
+  }
+
+  plan
+}
+
 fn main() -> u8 {
   // A pin that's reported on has begun by its last day, unless it's one of 0 days.
   claim before study.run(plan) {
@@ -73,8 +92,8 @@ fn main() -> u8 {
       or plan.upload_day(pin.video) <= pin.last_day
   }
 
-  options = cli.read<Options>("feedback-sandbox") catch e { return cli.report(e) }
-  io.write_stdout(report.text(study.run(options.plan()))) catch e {
+  plan = read_plan() catch e { return cli.report(e) }
+  io.write_stdout(report.text(study.run(plan))) catch e {
     return io.report(1, "feedback-sandbox: the report was lost: {e}")
   }
 

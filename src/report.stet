@@ -31,8 +31,10 @@ fn introduction(plan: Plan) -> Text {
 
   if plan.rules.drops_weak { optional_rules.add("Weak newcomers are dropped\n") }
   if plan.rules.pin is some(pin) {
-    last_day = pin.last_day.with_commas()
-    optional_rules.add("Video {video_name(pin.video)} is pinned first through day {last_day}\n")
+    upload_day = plan.upload_day(pin.video)
+    var days = "through day {pin.last_day.with_commas()}"
+    if 2 <= upload_day <= pin.last_day { days = "from day {upload_day.with_commas()} {days}" }
+    optional_rules.add("Video {video_name(pin.video)} is pinned first {days}\n")
   }
 
   """

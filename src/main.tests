@@ -227,6 +227,20 @@ test "a pin applies to every budget too, and may outlast the run" with scenarios
   )
 }
 
+const no_room: [u8] = embed "golden/no-room.txt"
+const no_room_late_upload: [u8] = embed "golden/no-room-late-upload.txt"
+const no_room_budget: [u8] = embed "golden/no-room-budget.txt"
+
+test "a row that had no room for the pin is named, and left out of the advice" with scenarios {
+  shape = "--days 10 --viewers 30 --catalog 15 --uploads 2 --list-size 4 --newcomer-days 3"
+  expect_report("--worlds 3 --seed 1 {shape} --position-bias 4 --pin 7 --pin-days 10", no_room)
+  expect_report("--worlds 2 {shape} --pin 24 --pin-days 5", no_room_late_upload)
+  expect_report(
+    "--worlds 2 --seed 3 {shape} --slots 4 --budget 20 --pin 7 --pin-days 6",
+    no_room_budget,
+  )
+}
+
 fn refusal(message: Str) -> CommandResult {
   CommandResult { exit_code: 2, stderr: "feedback-sandbox: {message} (see --help)\n" }
 }

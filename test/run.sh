@@ -78,6 +78,12 @@ done
 "$PROGRAM" --worlds 2 --slots 10 --pin 7 --pin-days 120 > crowded
 [ "$(figure crowded PINNED Popularity 3)" = 100 ]
 [ "$(figure crowded PINNED "10 reserved slots" 3)" = 0 ]
+[ "$(grep -cxF "With 10 reserved slots, the pin had no room in 96,000 of 96,000 lists." crowded)" = 2 ]
+
+# That row doesn't win by going without a pin that costs the others.
+"$PROGRAM" --position-bias 4 --pin 7 --pin-days 120 > costly
+grep -qxF "With 10 reserved slots, the pin had no room in 384,000 of 384,000 lists." costly
+grep -q "highest with [0-9] reserved slot" costly
 
 # A year, with a larger catalog and longer lists.
 "$PROGRAM" --worlds 2 --days 365 --catalog 1000 --uploads 5 --list-size 30 > year

@@ -10,7 +10,13 @@ import ./viewers { Taste }
 import ./worlds { World }
 
 // How things stand at the end of a day.
-pub data Day { history: History, tastes: List<Taste>, satisfaction: F64, turns: List<Size> }
+pub data Day {
+  history: History,
+  tastes: List<Taste>,
+  satisfaction: F64,
+  turns: List<Size>,
+  lists: List<List<VideoId>>,  // that day's, for each viewer
+}
 
 // Returns every day of a run, from the launch on.
 pub fn days(world: World, policy: Policy, rules: Rules, behavior: Behavior) -> List<Day> {
@@ -25,7 +31,7 @@ pub fn days(world: World, policy: Policy, rules: Rules, behavior: Behavior) -> L
     }
 
     morning = history
-    var satisfaction = 0.0
+    var satisfaction = 0.0, lists = List<List<VideoId>>()
     for edit taste in tastes {
       list = list_for(
         if day == 0 { :random } else { policy },
@@ -47,10 +53,18 @@ pub fn days(world: World, policy: Policy, rules: Rules, behavior: Behavior) -> L
       }
 
       satisfaction += interest / looks
+      lists.push(list)
     }
 
     turns = List.filled_by(history.videos.size, video => Size(drawn.count(other => other == video)))
-    played.push(Day { history, tastes, satisfaction: satisfaction / F64(tastes.size), turns })
+    played.push(Day {
+      history,
+      tastes,
+      satisfaction: satisfaction / F64(tastes.size),
+      turns,
+      lists,
+    })
+
     history.start_next_day()
   }
 

@@ -1,6 +1,7 @@
 import ./discovery { Discovery }
 import ./fixtures
 import ./luck { Contest }
+import ./model
 import ./rankers { Rules }
 import ./simulation { Behavior }
 import ./worlds { Shape }
@@ -242,4 +243,80 @@ test "luck only wins a world where the lucky videos have more clicks" {
     "Thompson sampling|20% ±0|15% ±5|1 of 2",
     "1 reserved slot|30% ±0|15% ±5|2 of 2",
   ]
+}
+
+// Goes through the plain model's lists in all worlds, on the pin's days from its upload on. Returns
+// how many of them didn't have the video, and how many there were.
+fn unpinned_lists(plan: Plan, slots: Size, budget: Size?) -> (Int, Int) {
+  pin = plan.rules.pin else panic("these plans have a pin")
+  var without = 0, total = 0
+  for number in 1..=plan.worlds {
+    world = worlds.invent(plan.shape, plan.seed, number)
+    played = model.days(world, :reserved(slots), Rules { ..plan.rules, budget }, plan.behavior)
+    for day, ended in played {
+      if day == 0 or day > pin.last_day or day < world.videos[pin.video].uploaded_on { continue }
+      without += ended.lists.count(list => list.all(video => video != pin.video))
+      total += ended.lists.size
+    }
+  }
+
+  (without, total)
+}
+
+fn last_paragraph(words: Str) -> Text {
+  words.split_text("\n\n").last() else panic("a section has paragraphs")
+}
+
+type Few = Int where 1 <= it <= 4
+type Budget = Int where 0 <= it <= 12
+
+test "the report owns up to every list that went without the pin, and to no other" (
+  seed: Int,
+  counts: [Few; 8],
+  place: Size,
+  pin_days: Few?,
+  budget: Budget?,
+  drops_weak: Bool,
+) {
+  [worlds, viewers, days, spare, uploads, list_size, spare_slots, newcomer_days] = counts
+  shape = Shape { viewers, catalog: list_size + spare - 1, uploads: uploads - 1, days }
+  pin = Pin { video: place % (shape.catalog + shape.uploads * days), last_day: pin_days else 0 }
+  plan = Plan {
+    worlds,
+    seed,
+    shape,
+    rules: Rules { list_size, newcomer_days, budget, drops_weak, pin },
+    behavior: Behavior { position_bias: 1.0, drift: 0.01 },
+    slots: list_size - spare_slots / 3,
+  }
+
+  whole = study.run(plan)
+  var fair = copy whole, notices = "", own_notice = ""
+  for slots in 0..=list_size {
+    (without, total) = unpinned_lists(plan, slots, budget)
+    if without == 0 { continue }
+    notice = "With {slots.with_noun("reserved slot", "reserved slots")}, the pin had no room in"
+      + " {without} of {total.with_noun("list", "lists")}.\n"
+    notices.add("{notice}That row is left out of this advice.\n")
+    if slots == plan.slots { own_notice = notice }
+    fair.sweep.retain(trial => trial.policy != :reserved(slots))
+    fair.compared.retain(trial => trial.policy != :reserved(slots))
+  }
+
+  // The rest of the advice is what it would be if those rows had never been run.
+  expect not exploration(fair).contains("no room")
+  expect last_paragraph(exploration(whole)) == notices + last_paragraph(exploration(fair))
+
+  if own_notice.is_empty() {
+    expect not pinned(whole, pin).contains("no room")
+  } else {
+    expect last_paragraph(pinned(whole, pin)) == own_notice
+  }
+
+  if whole.budgets.any(trial => unpinned_lists(plan, plan.slots, trial.budget).0 > 0) {
+    expect last_paragraph(budgets(whole))
+      == "Some lists had no room for the pin, so these budgets can't be compared.\n"
+  } else if budget is not none {
+    expect last_paragraph(budgets(whole)).starts_with("Of these budgets")
+  }
 }

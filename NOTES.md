@@ -2,10 +2,7 @@
 
 ## Open questions about the spec
 
-- **Should a pin ever take a reserved slot?** If every slot is reserved and there are enough eligible
-  newcomers to fill them, no video can drop out without breaking rule 5. That list goes to the
-  newcomers, and doesn't have the pinned video. With the default options, this happens throughout the
-  sweep's last row, "10 reserved slots".
+None.
 
 ## Rules that must always hold
 
@@ -24,6 +21,7 @@
 10. A newcomer that's dropped as weak in the morning gets no turn that day.
 11. A pin never changes the launch day. With `--pin-days 0`, it changes no figure in the other
     sections.
+12. If a pin had no room, the report says so.
 
 ## Other rules that a user would notice
 
@@ -45,6 +43,8 @@
   the best click rates, and not from the list with the pin in it.
 - The heading only gives a pin's first day for an upload on days 2 to `--pin-days`. Its days have
   commas, but the day in the message that refuses a pin has none, so that it can be typed in.
+- A row that had no room for the pin can't win the advice on slots, isn't named as not clearly worse,
+  and is on neither side of "higher satisfaction still", even if it's the `--slots` row.
 - A pinned video stays ineligible even in a list that has no room for it. When the pin ends, it's
   eligible for whatever newcomer days it has left.
 - The pinned video's Lists and Clicks cover the whole final quarter, including any days when it was

@@ -75,7 +75,15 @@ wasn't drawn as a newcomer drops out. The others keep their order. Its impressio
 like any others.
 
 A list has no room for the pin if its every slot is reserved and has a newcomer. With the default
-options, that's all the lists of the row "10 reserved slots".
+options, that's all the lists of the row "10 reserved slots". If a slot count had any such list, in any
+world, its row stays in the table, but the advice on slots ignores it, and begins like this:
+
+    With 10 reserved slots, the pin had no room in 44,800 of 44,800 lists.
+    That row is left out of this advice.
+
+The second number counts all worlds' lists on days 1 to D, from the upload on. If it's the `--slots`
+row, the pin's section ends with the first of those lines too. If any budget's row had such a list,
+the report says so in place of all its advice on budgets.
 
 A section follows the one on luck. Lists is the share of the final quarter's lists that had the video
 in any slot, and Clicks is its share of that quarter's clicks. This is from `--pin 7`:

@@ -34,7 +34,8 @@ data Options {
   // the last click rate in a full list would have given it
   drop_weak: Bool = false,
   // show this video first in every list, numbered from 1 in upload order, and report whether it
-  // stays on top; it isn't shown before its upload, or where newcomers take every slot
+  // stays on top; it isn't shown before its upload, or where newcomers take every slot, and a row
+  // where they did is named and left out of the advice
   pin: VideoNumber? = none,
   // the last day of --pin, which can't be before that video's upload, or 0 to pin nothing
   // (default: 14)

@@ -18,6 +18,8 @@ pub data Measures {
   filled: F64?,  // the share of the reserved slots that went to turns
   pinned_lists: F64?,  // the share of the final quarter's lists that had the pinned video
   pinned_clicks: F64?,  // its share of that quarter's clicks
+  lists_due_pin: Size = 0,  // on the pin's days, from its upload on
+  lists_without_pin: Size = 0,  // those of them that had no room for it
   discovery: Discovery,
   contest: Contest,
 }
@@ -42,6 +44,8 @@ pub fn of(run: Run) -> Measures {
     filled: filled_share(run),
     pinned_lists: pinned_share(run, tally => tally.impressions, final_lists(run.world.shape)),
     pinned_clicks: pinned_share(run, tally => tally.clicks, contest.all_clicks),
+    lists_due_pin: run.lists_due_pin,
+    lists_without_pin: run.lists_without_pin,
     discovery: discovery.of(run),
     contest,
   }

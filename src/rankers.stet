@@ -26,7 +26,7 @@ pub data Rules {
 fn Rules.allows_another(self, turns: Size) -> Bool { @budget is not some(budget) or turns < budget }
 
 // Returns the video that's pinned today. A pin doesn't bring an upload forward.
-fn Rules.pinned(self, history: History) -> VideoId? {
+pub fn Rules.pinned(self, history: History) -> VideoId? {
   pin = try @pin
   is_online = 0 <= pin.video < history.videos.size
   if is_online and 1 <= history.today <= pin.last_day { VideoId(pin.video) } else { none }

@@ -167,7 +167,18 @@ fn pinned(study: Study, pin: Pin) -> Text {
     ])
   }
 
-  section("DOES A PINNED VIDEO STAY ON TOP?", notes, rows)
+  var output = section("DOES A PINNED VIDEO STAY ON TOP?", notes, rows)
+  for trial in study.compared {
+    if not trial.had_room_for_pin() { output.add("\n{no_room(trial)}") }
+  }
+
+  output
+}
+
+fn no_room(trial: Trial) -> Text {
+  without = trial.worlds.sum(world => Int(world.lists_without_pin)).with_commas()
+  due = trial.worlds.sum(world => Int(world.lists_due_pin))
+  "With {name(trial.policy)}, the pin had no room in {without} of {counted(due, "list")}.\n"
 }
 
 fn exploration(study: Study) -> Text {
@@ -186,8 +197,17 @@ fn exploration(study: Study) -> Text {
     ])
   }
 
-  sweep = section("HOW MUCH EXPLORATION DO NEW VIDEOS NEED?", notes, rows)
-  "{sweep}\n{advice(study.sweep)}{better_rankers(study)}"
+  var output = section("HOW MUCH EXPLORATION DO NEW VIDEOS NEED?", notes, rows) + "\n"
+  for trial in study.sweep {
+    if not trial.had_room_for_pin() {
+      output.add("{no_room(trial)}That row is left out of this advice.\n")
+    }
+  }
+
+  // The row with no reserved slots always has room.
+  sweep = study.sweep.filter(trial => trial.had_room_for_pin())
+  rankers = study.compared.filter(trial => trial.had_room_for_pin())
+  output + advice(sweep) + better_rankers(rankers, sweep)
 }
 
 fn advice(sweep: [Trial]) -> Text {
@@ -227,9 +247,9 @@ fn close_calls(kind: Str, leader: Trial, others: [(Text, Trial)]) -> Text {
 }
 
 // Names any rankers that beat every number of reserved slots.
-fn better_rankers(study: Study) -> Text {
-  names = study.compared
-    .filter(trial => study.sweep.all(tried => mean_satisfaction(trial) > mean_satisfaction(tried)))
+fn better_rankers(rankers: [Trial], sweep: [Trial]) -> Text {
+  names = rankers
+    .filter(trial => sweep.all(tried => mean_satisfaction(trial) > mean_satisfaction(tried)))
     .map(trial => name(trial.policy))
   if names.is_empty() {
     ""
@@ -264,6 +284,10 @@ fn budgets(study: Study) -> Text {
 }
 
 fn budget_advice(trials: [Trial]) -> Text {
+  if trials.any(trial => not trial.had_room_for_pin()) {
+    return "Some lists had no room for the pin, so these budgets can't be compared.\n"
+  }
+
   leader =
     best(trials, world => world.satisfaction) else panic("budgets have trials with ranked days")
   others = trials

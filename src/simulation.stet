@@ -23,6 +23,9 @@ pub type Run {
   pub readonly newcomer_impressions: List<Size> = [],
   // Each video's turns in the reserved slots, which one day's ranker hands on to the next.
   pub readonly turns: List<Size> = [],
+  // The lists on the pin's days, from its upload on, and those of them that had no room for it.
+  pub readonly lists_due_pin: Size = 0,
+  pub readonly lists_without_pin: Size = 0,
   drift: Fraction,
   click_rng: Rng,
   ranker_rng: Rng,
@@ -269,6 +272,11 @@ fn Run.show(edit self, viewer: Size, list: [VideoId], ranker: ProofOnly<Ranker>)
   claim if History.record(is_clicked: true) never called { identical(@tastes, old @tastes) }
   claim every other in 0..@tastes.size {
     if other != viewer { identical(@tastes[other], (old @tastes)[other]) }
+  }
+
+  if @rules.pinned(@history) is some(pinned) {
+    @lists_due_pin += 1
+    if not list.has(pinned) { @lists_without_pin += 1 }
   }
 
   var expected_clicks = 0.0

@@ -28,6 +28,9 @@ pub data Trial { policy: Policy, budget: Size? = none, worlds: List<Measures> }
 // Returns a figure from each world that defines it.
 pub fn Trial.figures(self, figure: fn(Measures) -> F64?) -> List<F64> { @worlds.filter_map(figure) }
 
+// A trial that didn't have room went without some of the pin, so it can't be compared with others.
+pub fn Trial.had_room_for_pin(self) -> Bool { @worlds.all(world => world.lists_without_pin == 0) }
+
 pub data Study {
   plan: Plan,
   compared: List<Trial>,      // popularity, Thompson sampling and the plan's reserved slots

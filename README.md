@@ -138,6 +138,8 @@ Proved, of every list that a viewer is shown:
   was weak that morning takes none. That the bar for being weak has the right value is only tested.
 - From day 1 through the pin's last day, it starts with the pinned video if that has been uploaded,
   unless every slot is reserved and has an eligible newcomer. The pinned video takes no turn then.
+- If it goes without that video, its run's count of such lists goes up by one, and ends above 0. A run
+  with no such list ends at 0. The report's totals, and leaving rows out of the advice, are only tested.
 - It's just what the ranker returned, in the same order.
 - It adds one impression to each of its videos, and none to any other.
 - Showing it changes nobody else's taste, and changes the viewer's only if they click.

@@ -86,6 +86,18 @@ spec fn Run.keeps_pin(self, list: [VideoId], ranker: Ranker) -> Bool {
       and every id in list { @is_eligible(id, ranker) })
 }
 
+// True if a video that's been uploaded is pinned today, and the list doesn't have it.
+spec fn Run.lacks_pin(self, list: [VideoId]) -> Bool {
+  pin = @rules.pin else return false
+  video = @world.videos.get(pin.video) else return false
+  max(1, video.uploaded_on) <= @history.today <= pin.last_day and not list.has(pin.video)
+}
+
+// True if a list was really shown without its pin, whatever a run remembers.
+spec fn was_pin_missed() -> Bool {
+  any Run.show(shown, _, list, _) returned _ { shown.lacks_pin(list) }
+}
+
 spec fn turns_of(video: VideoId, turns: [Size]) -> Int { turns.get(video) else 0 }
 spec fn impressions(history: History) -> Int { history.videos.sum(tally => Int(tally.impressions)) }
 spec fn clicks(history: History) -> Int { history.videos.sum(tally => Int(tally.clicks)) }
@@ -125,6 +137,9 @@ pub fn run(world: World, policy: Policy, rules: Rules, behavior: Behavior) -> Ru
     every video, taken in ranker.turns { taken == rankers.turns_given(video) }
   }
 
+  // A run can't pass for fully pinned if any list went without its pin, nor the other way around.
+  claim (result.lists_without_pin > 0) == was_pin_missed()
+
   // After the launch, the ranker is exactly the one that was asked for.
   claim before Ranker.new(its_policy, its_rules, history, _) {
     its_rules == rules and its_policy == if history.today == 0 { :random } else { policy }
@@ -154,6 +169,7 @@ pub fn run(world: World, policy: Policy, rules: Rules, behavior: Behavior) -> Ru
   state.after_launch = state.history
   for day in 1..=world.shape.days {
     invariant state.is_up_to_date()
+    invariant (state.lists_without_pin > 0) == was_pin_missed()
     invariant every video: VideoId { turns_of(video, state.turns) == rankers.turns_given(video) }
 
     if day == world.shape.final_quarter() { state.before_final_quarter = state.history }
@@ -181,6 +197,9 @@ fn Run.play_day(edit self) {
       taken == turns_of(video, old @turns) + rankers.turns_given(video)
     }
   }
+
+  // A list that goes without its pin is never forgotten.
+  claim (@lists_without_pin > 0) == (old @lists_without_pin > 0 or was_pin_missed())
 
   // The ranker is made from its settings, a history and its turns, and from nothing else.
   claim before Ranker.list(ranker, _) {
@@ -218,6 +237,7 @@ fn Run.play_day(edit self) {
     }
 
     invariant viewer > 0 or identical(ranker.history, @history)
+    invariant (@lists_without_pin > 0) == (old @lists_without_pin > 0 or was_pin_missed())
 
     spec asked = ranker
     list = ranker.list(edit @ranker_rng)
@@ -247,6 +267,7 @@ fn Run.show(edit self, viewer: Size, list: [VideoId], ranker: ProofOnly<Ranker>)
   proved require @keeps_pin(list, ranker)
   claim @history.videos.size == (old @history).videos.size
   claim @history.today == (old @history).today
+  claim @lists_without_pin == old @lists_without_pin + Int((old self).lacks_pin(list))
 
   // What's recorded is this list: one impression for each slot, from the top down.
   claim History.record.calls.size == list.size

@@ -241,6 +241,16 @@ test "a row that had no room for the pin is named, and left out of the advice" w
   )
 }
 
+const no_lucky_videos: [u8] = embed "golden/no-lucky-videos.txt"
+
+test "worlds with no lucky videos are left out of the section on luck" with scenarios {
+  expect_report(
+    "--worlds 6 --seed 2 --days 10 --viewers 60 --catalog 5 --uploads 2 --list-size 4"
+      + " --newcomer-days 3 --pin 24 --pin-days 0",
+    no_lucky_videos,
+  )
+}
+
 fn refusal(message: Str) -> CommandResult {
   CommandResult { exit_code: 2, stderr: "feedback-sandbox: {message} (see --help)\n" }
 }

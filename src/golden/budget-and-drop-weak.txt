@@ -47,11 +47,12 @@ DOES EARLY LUCK OUTWEIGH QUALITY?
 Lucky videos were in the top 4 by clicks after the launch, but not by appeal.
 Unlucky ones were in the top 4 by appeal, but not by clicks. There are as many
 of each. These are their shares of the final quarter's clicks.
+Worlds with no lucky videos are left out.
 
-  Ranker             Lucky  Unlucky  Worlds where luck won
-  Popularity         7% ±5    0% ±0                 2 of 3
-  Thompson sampling  0% ±0    0% ±0                 1 of 3
-  3 reserved slots   0% ±0    0% ±0                 0 of 3
+  Ranker              Lucky  Unlucky  Worlds where luck won
+  Popularity         10% ±6    0% ±0                 2 of 2
+  Thompson sampling   1% ±1    0% ±0                 1 of 2
+  3 reserved slots    0% ±0    0% ±0                 0 of 2
 
 HOW MUCH EXPLORATION DO NEW VIDEOS NEED?
 Trial is the median upload's impressions in its first 5 days.

@@ -43,11 +43,12 @@ DOES EARLY LUCK OUTWEIGH QUALITY?
 Lucky videos were in the top 2 by clicks after the launch, but not by appeal.
 Unlucky ones were in the top 2 by appeal, but not by clicks. There are as many
 of each. These are their shares of the final quarter's clicks.
+Worlds with no lucky videos are left out.
 
   Ranker             Lucky  Unlucky  Worlds where luck won
-  Popularity         0% ±0    0% ±0                 0 of 2
-  Thompson sampling     0%       0%                 0 of 2
-  0 reserved slots   0% ±0  25% ±25                 0 of 2
+  Popularity            0%       0%                 0 of 1
+  Thompson sampling     0%       0%                 0 of 1
+  0 reserved slots      0%      50%                 0 of 1
 
 HOW MUCH EXPLORATION DO NEW VIDEOS NEED?
 Trial is the median upload's impressions in its first 14 days.

@@ -46,11 +46,12 @@ DOES EARLY LUCK OUTWEIGH QUALITY?
 Lucky videos were in the top 3 by clicks after the launch, but not by appeal.
 Unlucky ones were in the top 3 by appeal, but not by clicks. There are as many
 of each. These are their shares of the final quarter's clicks.
+Worlds with no lucky videos are left out.
 
   Ranker             Lucky  Unlucky  Worlds where luck won
-  Popularity            0%       0%                 0 of 1
-  Thompson sampling    n/a      n/a                 0 of 1
-  3 reserved slots      0%       0%                 0 of 1
+  Popularity           n/a      n/a                    n/a
+  Thompson sampling    n/a      n/a                    n/a
+  3 reserved slots     n/a      n/a                    n/a
 
 HOW MUCH EXPLORATION DO NEW VIDEOS NEED?
 Trial is the median upload's impressions in its first 2 days.

@@ -46,11 +46,12 @@ DOES EARLY LUCK OUTWEIGH QUALITY?
 Lucky videos were in the top 5 by clicks after the launch, but not by appeal.
 Unlucky ones were in the top 5 by appeal, but not by clicks. There are as many
 of each. These are their shares of the final quarter's clicks.
+Worlds with no lucky videos are left out.
 
   Ranker             Lucky  Unlucky  Worlds where luck won
-  Popularity         2% ±1    0% ±0                 3 of 4
-  Thompson sampling  0% ±0    0% ±0                 0 of 4
-  2 reserved slots   0% ±0    5% ±5                 0 of 4
+  Popularity         3% ±0    0% ±0                 3 of 3
+  Thompson sampling  0% ±0    0% ±0                 0 of 3
+  2 reserved slots   0% ±0    7% ±7                 0 of 3
 
 HOW MUCH EXPLORATION DO NEW VIDEOS NEED?
 Trial is the median upload's impressions in its first 4 days.

@@ -42,11 +42,12 @@ DOES EARLY LUCK OUTWEIGH QUALITY?
 Lucky videos were in the top 3 by clicks after the launch, but not by appeal.
 Unlucky ones were in the top 3 by appeal, but not by clicks. There are as many
 of each. These are their shares of the final quarter's clicks.
+Worlds with no lucky videos are left out.
 
   Ranker             Lucky  Unlucky  Worlds where luck won
-  Popularity            0%       0%                 0 of 1
-  Thompson sampling     0%       0%                 0 of 1
-  1 reserved slot       0%       0%                 0 of 1
+  Popularity           n/a      n/a                    n/a
+  Thompson sampling    n/a      n/a                    n/a
+  1 reserved slot      n/a      n/a                    n/a
 
 DOES A PINNED VIDEO STAY ON TOP?
 These are video #2's shares of the final quarter's lists and clicks.

@@ -320,3 +320,41 @@ test "the report owns up to every list that went without the pin, and to no othe
     expect last_paragraph(budgets(whole)).starts_with("Of these budgets")
   }
 }
+
+// True if one of a world's best videos wasn't among the leaders after the plain model's launch.
+fn has_lucky_video(plan: Plan, number: Int) -> Bool {
+  world = worlds.invent(Shape { ..plan.shape, days: 0 }, plan.seed, number)
+  tallies = model.days(world, :popularity, plan.rules, plan.behavior)[0].history.videos
+  videos = List.filled_by(tallies.size, video => video)
+  size = plan.rules.list_size
+  videos.sorted_by(video => -tallies[video].clicks)[..size].sorted()
+    != videos.sorted_by(video => -world.videos[video].appeal)[..size].sorted()
+}
+
+test "the section on luck is about just those worlds that had a lucky video" (
+  seed: Int,
+  counts: [Few; 6],
+) {
+  [worlds, audience, days, spare, uploads, list_size] = counts
+  plan = Plan {
+    worlds,
+    seed,
+    shape: Shape { viewers: 5 * audience, catalog: list_size + spare - 1, uploads, days },
+    rules: Rules { list_size, newcomer_days: 2 },
+    behavior: Behavior { position_bias: 1.0, drift: 0.01 },
+    slots: 1,
+  }
+
+  whole = study.run(plan)
+  kept = List.filled_by(worlds, index => index).filter(index => has_lucky_video(plan, index + 1))
+  var contested = copy whole
+  for edit trial in contested.compared { trial.worlds = kept.map(index => trial.worlds[index]) }
+
+  words = luck(whole)
+  expect words.contains("clicks.\nWorlds with no lucky videos are left out.\n\n")
+    == (kept.size < worlds)
+  expect rows_in(words) == rows_in(luck(contested))
+  for row in rows_in(words)[1..] {
+    expect row.ends_with(if kept.is_empty() { "|n/a|n/a|n/a" } else { " of {kept.size}" })
+  }
+}

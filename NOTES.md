@@ -54,6 +54,8 @@ None.
   discovered once it has one click for every four viewers.
 - Luck needs no margin to win a world. One click decides, so a row can show wins for luck beside a
   lucky share of 0%.
+- A world with lucky videos but no clicks in the final quarter has no shares, and counts as a world
+  that luck didn't win.
 - Lists aren't personal: a ranker doesn't know who is asking.
 - Videos don't wear out. Appeal doesn't fade, and a viewer may click the same video on another day.
 - The launch catalog is uploaded on day 0, so its videos start as newcomers too. No ranker is in

@@ -29,6 +29,9 @@ Here is one of the default report's five sections:
       Thompson sampling   0% ±0   30% ±9                 0 of 8
       2 reserved slots    0% ±0   27% ±8                 0 of 8
 
+A world with no lucky videos had no contest, so it's left out of all three columns, and the section
+says so. If no world remains, as with `--catalog 10`, all three say "n/a".
+
 The time grows with worlds × days × viewers × videos, since Thompson sampling draws for every video
 on every visit, and with the list's size too. Eight worlds of a year, with 2,000 viewers and 2,800
 videos, take about 45 seconds on four cores. The exit code is 2 for a bad option, 1 if the report
@@ -198,6 +201,7 @@ Only tested:
 - A pin never changes the launch day's results, and with `--pin-days 0` it changes no other section.
 - The measures, including taste shift, luck and a pinned video's shares, match their definitions in
   small generated worlds. Filled is checked on examples.
+- The section on luck leaves out just those worlds that had no lucky video.
 - Among 20,000 videos, each ranker shows the best one first wherever it is, and the good videos are
   found wherever they are.
 - Newcomers get even chances, and appeal, topics, tastes and draws have the right distributions.

@@ -11,23 +11,26 @@ fn crowded_launch(others_appeal: F64) -> List<(F64, Size)> {
 }
 
 test "under popularity, two lucky videos keep every click" {
-  contest = of(run_with(:popularity, 8, crowded_launch(0.8)))
+  contest = of(run_with(:popularity, 8, crowded_launch(0.8))) else panic("two were lucky")
   expect contest.luck_won() and contest.lucky_clicks == contest.all_clicks
   expect contest.unlucky_clicks == 0
 }
 
 test "under Thompson sampling, the best videos overtake them" {
-  contest = of(run_with(:thompson, 60, crowded_launch(0.05)))
+  contest = of(run_with(:thompson, 60, crowded_launch(0.05))) else panic("two were lucky")
   expect not contest.luck_won() and contest.unlucky_clicks > 10 * contest.lucky_clicks
 }
 
-test "leaders that deserve their place are in neither group, and only late clicks count" {
-  videos: List<(F64, Size)> = [(0.0, 0), (0.5, 0), (0.5, 0)]
+test "there's no contest if the leaders deserve their place" {
+  expect of(run_with(:popularity, 8, [(0.0, 0), (0.5, 0), (0.5, 0)])) is none
+}
+
+test "only late clicks count" {
+  videos = crowded_launch(0.8)
   late = run_with(:popularity, 8, videos).history.clicks()
     - run_with(:popularity, 6, videos).history.clicks()
-  contest = of(run_with(:popularity, 8, videos))
-  expect contest == Contest { lucky_clicks: 0, unlucky_clicks: 0, all_clicks: late }
-  expect not contest.luck_won()
+  expect of(run_with(:popularity, 8, videos))
+    == Contest { lucky_clicks: late, unlucky_clicks: 0, all_clicks: late }
 }
 
 type Few = Int where 1 <= it <= 7
@@ -45,6 +48,7 @@ test "a video is lucky or unlucky by how many were ahead of it at the launch" (
   launched = List.filled_by(catalog, video => video)
 
   var expected = Contest { lucky_clicks: 0, unlucky_clicks: 0, all_clicks: 0 }
+  var was_any_lucky = false
   for id, video in world.videos {
     late_clicks = played[days][id].clicks - (played[days * 3 / 4].get(id)?.clicks else 0)
     expected.all_clicks += late_clicks
@@ -54,9 +58,14 @@ test "a video is lucky or unlucky by how many were ahead of it at the launch" (
     more_clicked =
       launched.count(other => (played[0][other].clicks, -other) > (played[0][id].clicks, -id))
     more_appealing = launched.count(other => world.videos[other].appeal > video.appeal)
-    if more_clicked < list_size <= more_appealing { expected.lucky_clicks += late_clicks }
+    if more_clicked < list_size <= more_appealing {
+      expected.lucky_clicks += late_clicks
+      was_any_lucky = true
+    }
+
     if more_appealing < list_size <= more_clicked { expected.unlucky_clicks += late_clicks }
   }
 
-  expect of(simulation.run(world, :thompson, rules, behavior)) == expected
+  expect of(simulation.run(world, :thompson, rules, behavior))
+    == if was_any_lucky { expected } else { none }
 }

@@ -21,13 +21,13 @@ pub data Measures {
   lists_due_pin: Size = 0,  // on the pin's days, from its upload on
   lists_without_pin: Size = 0,  // those of them that had no room for it
   discovery: Discovery,
-  contest: Contest,
+  contest: Contest?,  // none if no video was lucky
 }
 
 pub fn of(run: Run) -> Measures {
   tallies = run.history.videos
   clicks = tallies.map(tally => tally.clicks)
-  contest = luck.of(run)
+  final_clicks = run.history.clicks() - run.before_final_quarter.clicks()
   Measures {
     satisfaction: stats.mean(run.satisfaction[1..]),
     final_satisfaction: stats.mean(run.satisfaction[run.world.shape.final_quarter()..]),
@@ -43,11 +43,11 @@ pub fn of(run: Run) -> Measures {
     newcomer_impressions: stats.median(run.newcomer_impressions.map(count => F64(count))),
     filled: filled_share(run),
     pinned_lists: pinned_share(run, tally => tally.impressions, final_lists(run.world.shape)),
-    pinned_clicks: pinned_share(run, tally => tally.clicks, contest.all_clicks),
+    pinned_clicks: pinned_share(run, tally => tally.clicks, final_clicks),
     lists_due_pin: run.lists_due_pin,
     lists_without_pin: run.lists_without_pin,
     discovery: discovery.of(run),
-    contest,
+    contest: luck.of(run),
   }
 }
 

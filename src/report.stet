@@ -129,26 +129,24 @@ fn misses_by_appeal(trial: Trial) -> List<(Int, Miss)> {
 
 fn luck(study: Study) -> Text {
   size = study.plan.rules.list_size
-  notes = """
+  var notes = """
     Lucky videos were in the top {size} by clicks after the launch, but not by appeal.
     Unlucky ones were in the top {size} by appeal, but not by clicks. There are as many
     of each. These are their shares of the final quarter's clicks.
     """
+  if study.compared.any(trial => trial.worlds.any(world => world.contest is none)) {
+    notes.add("\nWorlds with no lucky videos are left out.")
+  }
+
   var rows: Rows = [["Ranker", "Lucky", "Unlucky", "Worlds where luck won"]]
   for trial in study.compared {
+    contests = trial.worlds.filter_map(world => world.contest)
+    wins = contests.count(contest => contest.luck_won())
     rows.push([
       name(trial.policy),
-      cell(
-        trial,
-        :percent,
-        world => stats.share(world.contest.lucky_clicks, world.contest.all_clicks),
-      ),
-      cell(
-        trial,
-        :percent,
-        world => stats.share(world.contest.unlucky_clicks, world.contest.all_clicks),
-      ),
-      "{trial.worlds.count(world => world.contest.luck_won())} of {trial.worlds.size}",
+      summary(contests.filter_map(contest => contest.lucky_share()), :percent),
+      summary(contests.filter_map(contest => contest.unlucky_share()), :percent),
+      if contests.is_empty() { "n/a" } else { "{wins} of {contests.size}" },
     ])
   }
 

@@ -245,6 +245,16 @@ test "luck only wins a world where the lucky videos have more clicks" {
   ]
 }
 
+test "a world whose lucky videos got no clicks still had a contest" {
+  var quiet = calm_study()
+  quiet.compared.truncate(1)
+  edit measured = quiet.compared[0].worlds
+  measured[0].contest = Contest { lucky_clicks: 0, unlucky_clicks: 0, all_clicks: 0 }
+  measured[1].contest = Contest { lucky_clicks: 30, unlucky_clicks: 10, all_clicks: 100 }
+  expect rows_in(luck(quiet))[1..] == ["Popularity|30%|10%|1 of 2"]
+  expect not luck(quiet).contains("left out")
+}
+
 // Goes through the plain model's lists in all worlds, on the pin's days from its upload on. Returns
 // how many of them didn't have the video, and how many there were.
 fn unpinned_lists(plan: Plan, slots: Size, budget: Size?) -> (Int, Int) {

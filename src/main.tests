@@ -251,6 +251,25 @@ test "worlds with no lucky videos are left out of the section on luck" with scen
   )
 }
 
+const tie_winner: [u8] = embed "golden/tie-winner.txt"
+const tie_close_calls: [u8] = embed "golden/tie-close-calls.txt"
+const tie_budgets: [u8] = embed "golden/tie-budgets.txt"
+
+// Every list has all the videos, and their order doesn't matter, so every row is as satisfying.
+const tied = "--catalog 10 --uploads 0 --position-bias 0 --drift 0"
+
+test "when every row ties, the fewest slots win" with scenarios {
+  expect_report("{tied} --days 30 --seed 7", tie_winner)
+}
+
+test "when every row ties, none is clearly worse" with scenarios {
+  expect_report("{tied} --days 7 --seed 6", tie_close_calls)
+}
+
+test "when every row ties, the smallest budget wins" with scenarios {
+  expect_report("{tied} --days 7 --budget 100 --seed 21", tie_budgets)
+}
+
 fn refusal(message: Str) -> CommandResult {
   CommandResult { exit_code: 2, stderr: "feedback-sandbox: {message} (see --help)\n" }
 }

@@ -207,6 +207,75 @@ test "the advice names the best slot count, and just those rankers that did bett
   expect words.contains("Thompson") == (totals[4] > highest)
 }
 
+// Each step is 0.3 billionths of a point out of 100, so three of them are a tie and four aren't.
+type Steps = Int where 0 <= it <= 10
+
+// Both worlds go up alike, so Student's t alone would call any gap clear.
+fn raised_by(steps: Steps) -> List<F64> {
+  [0.2, 0.3].map(score => score + F64(steps) * 0.3e-9 / 100.0)
+}
+
+test "the advice tells rows apart just where they're more than a billionth apart" (
+  rows: [Steps; 4],
+  popularity: Steps,
+  thompson: Steps,
+) {
+  var drawn = calm_study()
+  drawn.sweep = List.filled_by(4, at => trial_with(at, raised_by(rows[at])))
+  drawn.budgets = List.filled_by(4, at => Trial { ..drawn.sweep[at], budget: at + 2 })
+  drawn.compared = [
+    Trial { ..trial_with(0, raised_by(popularity)), policy: :popularity },
+    Trial { ..trial_with(0, raised_by(thompson)), policy: :thompson },
+    drawn.sweep[1],
+  ]
+
+  highest = max(max(rows[0], rows[1]), max(rows[2], rows[3]))
+  winner = [0, 1, 2, 3].filter(at => rows[at] >= highest - 3)[0]
+  close = [0, 1, 2, 3].filter(at => at != winner and rows[at] >= rows[winner] - 3)
+
+  on_slots = last_paragraph(exploration(drawn))
+  expect on_slots.contains("highest with {winner} reserved")
+  expect not_clearly_worse(on_slots) == close.map(at => "{at}")
+  expect on_slots.contains("Popularity") == (popularity > highest + 3)
+  expect on_slots.contains("Thompson") == (thompson > highest + 3)
+
+  on_budgets = last_paragraph(budgets(drawn))
+  expect on_budgets.contains("highest with {winner + 2} turns")
+  expect not_clearly_worse(on_budgets) == close.map(at => "{at + 2} turns")
+}
+
+// The rows that some advice names as not clearly worse.
+fn not_clearly_worse(words: Str) -> List<Text> {
+  named = words.split_text("weren't clearly worse: ").get(1) else return []
+  named.split_text(".\n")[0].split_text(", ").map(label => "{label}")
+}
+
+test "where no ranker can make a difference, the advice finds none" (seed: Int, counts: [Few; 4]) {
+  // Every list has all the videos, each slot gets the same attention, and tastes are fixed.
+  [worlds, viewers, days, spare] = counts
+  plan = Plan {
+    worlds: worlds + 1,
+    seed,
+    shape: Shape { viewers, catalog: 3 + spare, uploads: 0, days },
+    rules: Rules { list_size: 3 + spare, newcomer_days: 3, budget: 30 },
+    behavior: Behavior { position_bias: 0.0, drift: 0.0 },
+    slots: 2,
+  }
+
+  whole = study.run(plan)
+  others = List.filled_by(plan.rules.list_size, at => "{at + 1}").join(", ")
+  expect last_paragraph(exploration(whole)) == """
+    Of these slot counts, satisfaction was highest with 0 reserved slots.
+    Slot counts that weren't clearly worse: {others}.
+
+    """
+  expect last_paragraph(budgets(whole)) == """
+    Of these budgets, satisfaction was highest with 3 turns.
+    Budgets that weren't clearly worse: 10 turns, 30 turns, 90 turns, 300 turns, no limit.
+
+    """
+}
+
 test "misses are added up over the worlds, and the best three are named with their worlds" {
   var one = calm_study()
   one.compared.truncate(1)

@@ -2,7 +2,10 @@
 
 ## Open questions about the spec
 
-None.
+- Does "rows that tie are never told apart" also cover two rows that tie with each other, but are
+  both behind the winner? Today it doesn't. Each is compared with the winner by Student's t, which
+  the owner kept as it was, so the one whose gap is steadier can be clearly worse while the other
+  isn't.
 
 ## Rules that must always hold
 
@@ -22,6 +25,7 @@ None.
 11. A pin never changes the launch day. With `--pin-days 0`, it changes no figure in the other
     sections.
 12. If a pin had no room, the report says so.
+13. Rows that tie are never told apart by the advice.
 
 ## Other rules that a user would notice
 
@@ -71,17 +75,18 @@ None.
 - A trial is only measured for uploads after the launch whose time as a newcomer has ended.
 - A world that doesn't define a figure, such as a share of no clicks, is left out of that mean. If
   none does, the report says "n/a".
-- The sweep tries each tenth of the list, and `--slots`. Its advice is the number with the highest
-  satisfaction over all days, or the fewest in a tie. Another number is clearly worse if, compared
-  world by world, it's behind by more than t standard errors. That t is the two-sided 95% point of
-  Student's t, with one degree of freedom fewer than there are worlds, to within 0.005. Popularity
-  and Thompson sampling are named after the advice if their satisfaction is higher still, by however
-  little.
+- The sweep tries each tenth of the list, and `--slots`. Its advice is the fewest slots whose
+  satisfaction over all days ties with the highest. Another number is clearly worse if it doesn't tie
+  with that winner and, compared world by world, it's behind by more than t standard errors. That t
+  is the two-sided 95% point of Student's t, with one degree of freedom fewer than there are worlds,
+  to within 0.005. Popularity and Thompson sampling are named after the advice if their satisfaction
+  is above the highest, and doesn't tie with it.
+- Ties don't chain. A row that ties with the winner, but not with the highest, can't win.
 - With `--budget N`, the last section tries N÷10, N÷3, N, 3N and 10N, rounded down and without
   repeats, and then no limit, even where that goes above a billion. Each has `--slots` reserved
   slots, and all the other options as given. Filled is all turns divided by slots × viewers × days.
-  The advice is the budget with the highest satisfaction over all days, or the earliest row in a tie,
-  and "clearly worse" means what it does for slots. In a sentence, the last row is "no limit".
+  The advice is the earliest row whose satisfaction over all days ties with the highest, and
+  "clearly worse" means what it does for slots. In a sentence, the last row is "no limit".
 - The heading gives the position bias and the drift in the fewest digits that read back as the same
   value, so a very small or large one has an exponent, as in `1e-7`.
 - `--list-size` can't be above `--catalog`, nor `--slots` above `--list-size`. Counts stop at a

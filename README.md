@@ -125,6 +125,9 @@ The results describe this model, and not a real site. As you read them, keep the
   default options.
 - A slot count has to be further behind to be clearly worse when there are few worlds, so two or
   three worlds rule out little.
+- Rows tie if their mean satisfactions, out of 100, are within a billionth of each other. The advice
+  on slots or budgets picks the earliest row that ties with the highest. A row that ties with that
+  winner is never clearly worse, and a ranker that ties with the highest isn't "higher still".
 
 ## What's proved, and what's only tested
 
@@ -207,6 +210,8 @@ Only tested:
 - Newcomers get even chances, and appeal, topics, tastes and draws have the right distributions.
 - The margin for "clearly worse" is within 0.005 of Student's t, for 2 to 301 worlds and a few
   counts up to a million. Of two equally good sides, it calls a given one worse 1 time in 40.
+- The advice treats rows within a billionth as equal, and finds no difference in worlds where no
+  ranker can make one.
 - The report's wording, totals and advice, the options and their defaults, and that a report repeats.
 - Every option can be read from a report, and running with them gives that report again.
 

@@ -209,8 +209,7 @@ fn exploration(study: Study) -> Text {
 }
 
 fn advice(sweep: [Trial]) -> Text {
-  leader =
-    best(sweep, world => world.satisfaction) else panic("a sweep has trials with ranked days")
+  leader = best(sweep) else panic("a sweep has trials")
   var output = "Of these slot counts, satisfaction was highest with {name(leader.policy)}.\n"
   if stats.mean(leader.figures(world => world.newcomer_impressions)) is some(impressions) {
     count = impressions.round().to_int() else panic("a mean of counts fits in an Int")
@@ -236,9 +235,9 @@ fn close_calls(kind: Str, leader: Trial, others: [(Text, Trial)]) -> Text {
 
   var close = List<Text>()
   for (label, trial) in others {
-    if not stats.is_clearly_above(scores, trial.figures(world => world.satisfaction)) {
-      close.push(label)
-    }
+    is_clearly_worse = leader.beats(trial)
+      and stats.is_clearly_above(scores, trial.figures(world => world.satisfaction))
+    if not is_clearly_worse { close.push(label) }
   }
 
   if close.is_empty() { "" } else { "{kind} that weren't clearly worse: {close.join(", ")}.\n" }
@@ -246,18 +245,13 @@ fn close_calls(kind: Str, leader: Trial, others: [(Text, Trial)]) -> Text {
 
 // Names any rankers that beat every number of reserved slots.
 fn better_rankers(rankers: [Trial], sweep: [Trial]) -> Text {
-  names = rankers
-    .filter(trial => sweep.all(tried => mean_satisfaction(trial) > mean_satisfaction(tried)))
-    .map(trial => name(trial.policy))
+  names =
+    rankers.filter(trial => sweep.all(tried => trial.beats(tried))).map(trial => name(trial.policy))
   if names.is_empty() {
     ""
   } else {
     "Rankers with higher satisfaction still: {names.join(", ")}.\n"
   }
-}
-
-fn mean_satisfaction(trial: Trial) -> F64 {
-  stats.mean(trial.figures(world => world.satisfaction)) else panic("a trial has ranked days")
 }
 
 fn budgets(study: Study) -> Text {
@@ -286,8 +280,7 @@ fn budget_advice(trials: [Trial]) -> Text {
     return "Some lists had no room for the pin, so these budgets can't be compared.\n"
   }
 
-  leader =
-    best(trials, world => world.satisfaction) else panic("budgets have trials with ranked days")
+  leader = best(trials) else panic("budgets have trials")
   others = trials
     .filter(trial => trial.budget != leader.budget)
     .map(trial => (budget_name(trial.budget).lower_ascii(), trial))

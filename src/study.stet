@@ -31,6 +31,18 @@ pub fn Trial.figures(self, figure: fn(Measures) -> F64?) -> List<F64> { @worlds.
 // A trial that didn't have room went without some of the pin, so it can't be compared with others.
 pub fn Trial.had_room_for_pin(self) -> Bool { @worlds.all(world => world.lists_without_pin == 0) }
 
+// A billionth of a point out of 100. Rounding alone can put equal means a little apart.
+const tie_margin = 1e-9 / 100.0
+
+// True if a trial's mean satisfaction is above another's, and doesn't tie with it.
+pub fn Trial.beats(self, other: Trial) -> Bool {
+  @mean_satisfaction() - other.mean_satisfaction() > tie_margin
+}
+
+fn Trial.mean_satisfaction(self) -> F64 {
+  stats.mean(@figures(world => world.satisfaction)) else panic("a trial has ranked days")
+}
+
 pub data Study {
   plan: Plan,
   compared: List<Trial>,      // popularity, Thompson sampling and the plan's reserved slots
@@ -108,16 +120,9 @@ fn budgets_to_try(chosen: Size?) -> List<Size?> {
   budgets
 }
 
-// Returns the trial with the highest mean of a figure, and the first of them in a tie.
-pub fn best(trials: [Trial], figure: fn(Measures) -> F64?) -> Trial? {
-  var leader: (Trial, F64)? = none
-  for trial in trials {
-    mean = stats.mean(trial.figures(figure)) else continue
-    if leader is some((_, highest)) and highest >= mean { continue }
-    leader = (trial, mean)
-  }
-
-  (try leader).0
+// Returns the first trial whose satisfaction ties with the highest, if there are any trials.
+pub fn best(trials: [Trial]) -> Trial? {
+  trials.filter(trial => not trials.any(other => other.beats(trial))).first()
 }
 
 fn run_trial(plan: Plan, policy: Policy) -> Trial {

@@ -36,6 +36,6 @@ test "the best trial has the highest mean, and a tie goes to fewer slots" {
     for edit world in sweep[slots].worlds { world.satisfaction = satisfaction }
   }
 
-  expect best(sweep, world => world.satisfaction)?.policy == :reserved(1)
-  expect best(sweep, _ => none) is none
+  expect best(sweep)?.policy == :reserved(1)
+  expect best([]) is none
 }

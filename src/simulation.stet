@@ -114,6 +114,9 @@ pub fn run(world: World, policy: Policy, rules: Rules, behavior: Behavior) -> Ru
 
   claim never uses History.record except [Run.show]
 
+  // A ranker can't learn appeal by inventing the world again, through however many calls.
+  claim never uses worlds.invent
+
   // Each day is played once, in order, with all of the world's viewers.
   claim Run.play_day.calls.size == world.shape.days + 1
   claim before Run.play_day(played) {

@@ -187,9 +187,11 @@ Rankers and hidden appeal:
 
 - It's proved that a ranker is made from just its settings, the turns that it gave, and a history of
   uploads, impressions and clicks.
-- The compiler stops a ranker from calling the code that knows appeal or tastes. It wouldn't stop a
-  call through src/main.stet, which has nothing that a ranker can call today.
-- That no hidden data reaches a ranker by another route is only tested.
+- The compiler stops a ranker from calling the code that knows appeal or tastes, or any module that
+  leads there, including the one that reads the command line. It also stops any chain of calls from a
+  run to the code that invents a world. test/hidden-appeal.sh tries each module in a scratch copy.
+- That no hidden data reaches a ranker by another route, such as a constant that's worked out when the
+  program is built, is only tested.
 
 Only tested:
 

@@ -13,3 +13,4 @@ limits src/main.stet
   only src/study, src/report may use src/measures.stet
   only src/main, src/report may use src/study.stet
   only src/main may use src/report.stet
+  only src/main may use src/main.stet

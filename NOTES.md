@@ -1,12 +1,5 @@
 # Notes
 
-## Open questions about the spec
-
-- Does "rows that tie are never told apart" also cover two rows that tie with each other, but are
-  both behind the winner? Today it doesn't. Each is compared with the winner by Student's t, which
-  the owner kept as it was, so the one whose gap is steadier can be clearly worse while the other
-  isn't.
-
 ## Rules that must always hold
 
 1. Beyond its settings, a ranker knows only upload days, impressions, clicks and the turns that it
@@ -25,7 +18,9 @@
 11. A pin never changes the launch day. With `--pin-days 0`, it changes no figure in the other
     sections.
 12. If a pin had no room, the report says so.
-13. Rows that tie are never told apart by the advice.
+13. The advice never tells a row apart from the winner or the highest if it ties with that one. Two
+    rows that only tie with each other are each judged against the winner, and may be judged
+    differently.
 
 ## Other rules that a user would notice
 

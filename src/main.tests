@@ -112,162 +112,162 @@ test "the heading's last line before the figures is for a pin" with scenarios {
 }
 
 // The reports in golden/ came from the project's owner, and not from this program.
-fn expect_report(options: Str, expected: [u8]) {
+const golden = embed "golden/"
+
+// Expects these options to print just what's in one of those files.
+fn expect_report(file: Str, options: Str) {
+  (_, expected) = golden.first_where(((name, _)) => name == file) else panic("no such report")
   with_tool(() => {
     expect run_command(options) == CommandResult { exit_code: 0, stdout: expected.utf8_lossy() }
   })
 }
 
-const two_worlds: [u8] = embed "golden/two-worlds.txt"
-const three_worlds: [u8] = embed "golden/three-worlds.txt"
-const eight_worlds: [u8] = embed "golden/eight-worlds.txt"
-
 test "with few worlds, it takes a wider gap to be clearly worse" with scenarios {
-  shape = "--days 12 --viewers 20 --catalog 12 --uploads 1 --list-size 4 --newcomer-days 3"
-  expect_report("--worlds 2 --seed 3 {shape}", two_worlds)
-  expect_report("--worlds 3 --seed 1 {shape}", three_worlds)
-  expect_report("--worlds 8 --seed 2 {shape}", eight_worlds)
+  expect_report(
+    "two-worlds.txt",
+    "--worlds 2 --seed 3 --days 12 --viewers 20 --catalog 12 --uploads 1 --list-size 4 --newcomer-days 3",
+  )
+  expect_report(
+    "three-worlds.txt",
+    "--worlds 3 --seed 1 --days 12 --viewers 20 --catalog 12 --uploads 1 --list-size 4 --newcomer-days 3",
+  )
+  expect_report(
+    "eight-worlds.txt",
+    "--worlds 8 --seed 2 --days 12 --viewers 20 --catalog 12 --uploads 1 --list-size 4 --newcomer-days 3",
+  )
 }
-
-const bias_zero: [u8] = embed "golden/bias-zero.txt"
-const bias_half: [u8] = embed "golden/bias-half.txt"
-const bias_two: [u8] = embed "golden/bias-two.txt"
 
 test "rankers correct their click rates for the site's own position bias" with scenarios {
-  shape =
-    "--worlds 1 --days 16 --viewers 40 --catalog 20 --uploads 1 --list-size 5 --newcomer-days 4"
-  expect_report("{shape} --position-bias 0", bias_zero)
-  expect_report("{shape} --seed 2 --position-bias 0.50 --drift 0.1", bias_half)
-  expect_report("{shape} --position-bias 2 --drift 0", bias_two)
+  expect_report(
+    "bias-zero.txt",
+    "--worlds 1 --days 16 --viewers 40 --catalog 20 --uploads 1 --list-size 5 --newcomer-days 4 --position-bias 0",
+  )
+  expect_report(
+    "bias-half.txt",
+    "--worlds 1 --days 16 --viewers 40 --catalog 20 --uploads 1 --list-size 5 --newcomer-days 4 --seed 2 --position-bias 0.50 --drift 0.1",
+  )
+  expect_report(
+    "bias-two.txt",
+    "--worlds 1 --days 16 --viewers 40 --catalog 20 --uploads 1 --list-size 5 --newcomer-days 4 --position-bias 2 --drift 0",
+  )
 }
-
-const large_catalog: [u8] = embed "golden/large-catalog.txt"
 
 test "a report on thousands of videos takes all of them into account" with scenarios {
   expect_report(
+    "large-catalog.txt",
     "--worlds 1 --days 8 --viewers 40 --catalog 4000 --uploads 200 --list-size 5",
-    large_catalog,
   )
 }
-
-const weak_dropped: [u8] = embed "golden/drop-weak.txt"
 
 test "--drop-weak applies to every number of reserved slots, and adds no section" with scenarios {
   expect_report(
-    "--worlds 3 --seed 3 --days 12 --viewers 80 --catalog 10 --uploads 2 --list-size 4"
-      + " --newcomer-days 6 --drop-weak",
-    weak_dropped,
+    "drop-weak.txt",
+    "--worlds 3 --seed 3 --days 12 --viewers 80 --catalog 10 --uploads 2 --list-size 4 --newcomer-days 6 --drop-weak",
   )
 }
-
-const with_budget: [u8] = embed "golden/budget.txt"
-const with_both: [u8] = embed "golden/budget-and-drop-weak.txt"
 
 test "--budget ends the report by comparing budgets, with or without --drop-weak" with scenarios {
   expect_report(
-    "--worlds 4 --days 16 --viewers 60 --catalog 12 --uploads 2 --list-size 5 --slots 2"
-      + " --newcomer-days 4 --budget 30",
-    with_budget,
+    "budget.txt",
+    "--worlds 4 --days 16 --viewers 60 --catalog 12 --uploads 2 --list-size 5 --slots 2 --newcomer-days 4 --budget 30",
   )
   expect_report(
-    "--worlds 3 --seed 2 --days 12 --viewers 80 --catalog 8 --uploads 1 --list-size 4 --slots 3"
-      + " --newcomer-days 5 --position-bias 0.7 --budget 100 --drop-weak",
-    with_both,
+    "budget-and-drop-weak.txt",
+    "--worlds 3 --seed 2 --days 12 --viewers 80 --catalog 8 --uploads 1 --list-size 4 --slots 3 --newcomer-days 5 --position-bias 0.7 --budget 100 --drop-weak",
   )
 }
 
-const budget_zero: [u8] = embed "golden/budget-zero.txt"
-const budget_unreached: [u8] = embed "golden/budget-unreached.txt"
-
 test "a budget of 0 is like no reserved slots, and a large one is like no limit" with scenarios {
-  shape = "--worlds 2 --days 6 --viewers 20 --catalog 6 --uploads 1 --list-size 3 --newcomer-days 3"
-  expect_report("{shape} --budget 0", budget_zero)
-  expect_report("{shape} --budget 1000", budget_unreached)
+  expect_report(
+    "budget-zero.txt",
+    "--worlds 2 --days 6 --viewers 20 --catalog 6 --uploads 1 --list-size 3 --newcomer-days 3 --budget 0",
+  )
+  expect_report(
+    "budget-unreached.txt",
+    "--worlds 2 --days 6 --viewers 20 --catalog 6 --uploads 1 --list-size 3 --newcomer-days 3 --budget 1000",
+  )
 }
-
-const budget_one_world: [u8] = embed "golden/budget-one-world.txt"
-const budget_no_slots: [u8] = embed "golden/budget-no-slots.txt"
 
 test "budgets are compared even in one world, or with no reserved slots" with scenarios {
   expect_report(
-    "--worlds 1 --days 4 --viewers 10 --catalog 3 --uploads 1 --list-size 3 --slots 3"
-      + " --newcomer-days 2 --budget 1",
-    budget_one_world,
+    "budget-one-world.txt",
+    "--worlds 1 --days 4 --viewers 10 --catalog 3 --uploads 1 --list-size 3 --slots 3 --newcomer-days 2 --budget 1",
   )
   expect_report(
+    "budget-no-slots.txt",
     "--worlds 2 --days 4 --viewers 10 --catalog 4 --uploads 0 --list-size 2 --slots 0 --budget 5",
-    budget_no_slots,
   )
 }
 
-const with_pin: [u8] = embed "golden/pin.txt"
-const pin_zero_days: [u8] = embed "golden/pin-zero-days.txt"
-const pin_upload: [u8] = embed "golden/pin-upload.txt"
-
 test "--pin adds a section after the one on luck, even with nothing pinned" with scenarios {
-  shape = "--viewers 30 --catalog 15 --uploads 2 --list-size 4 --newcomer-days 1"
-  expect_report("--worlds 3 --days 12 {shape} --pin 7 --pin-days 4", with_pin)
-  expect_report("--worlds 3 --days 12 {shape} --pin 7 --pin-days 0", pin_zero_days)
-  expect_report("--worlds 2 --days 20 {shape} --seed 5 --pin 16", pin_upload)
+  expect_report(
+    "pin.txt",
+    "--worlds 3 --days 12 --viewers 30 --catalog 15 --uploads 2 --list-size 4 --newcomer-days 1 --pin 7 --pin-days 4",
+  )
+  expect_report(
+    "pin-zero-days.txt",
+    "--worlds 3 --days 12 --viewers 30 --catalog 15 --uploads 2 --list-size 4 --newcomer-days 1 --pin 7 --pin-days 0",
+  )
+  expect_report(
+    "pin-upload.txt",
+    "--worlds 2 --days 20 --viewers 30 --catalog 15 --uploads 2 --list-size 4 --newcomer-days 1 --seed 5 --pin 16",
+  )
 }
-
-const pin_with_budget: [u8] = embed "golden/pin-with-budget.txt"
-const pin_throughout: [u8] = embed "golden/pin-throughout.txt"
 
 test "a pin applies to every budget too, and may outlast the run" with scenarios {
   expect_report(
-    "--worlds 1 --seed 4 --days 8 --viewers 20 --catalog 3 --uploads 0 --list-size 3 --slots 1"
-      + " --budget 30 --drop-weak --pin 2 --pin-days 3",
-    pin_with_budget,
+    "pin-with-budget.txt",
+    "--worlds 1 --seed 4 --days 8 --viewers 20 --catalog 3 --uploads 0 --list-size 3 --slots 1 --budget 30 --drop-weak --pin 2 --pin-days 3",
   )
   expect_report(
-    "--worlds 2 --seed 15 --days 5 --viewers 25 --catalog 6 --uploads 1 --list-size 3"
-      + " --newcomer-days 1 --pin 6 --pin-days 1000",
-    pin_throughout,
+    "pin-throughout.txt",
+    "--worlds 2 --seed 15 --days 5 --viewers 25 --catalog 6 --uploads 1 --list-size 3 --newcomer-days 1 --pin 6 --pin-days 1000",
   )
 }
-
-const no_room: [u8] = embed "golden/no-room.txt"
-const no_room_late_upload: [u8] = embed "golden/no-room-late-upload.txt"
-const no_room_budget: [u8] = embed "golden/no-room-budget.txt"
 
 test "a row that had no room for the pin is named, and left out of the advice" with scenarios {
-  shape = "--days 10 --viewers 30 --catalog 15 --uploads 2 --list-size 4 --newcomer-days 3"
-  expect_report("--worlds 3 --seed 1 {shape} --position-bias 4 --pin 7 --pin-days 10", no_room)
-  expect_report("--worlds 2 {shape} --pin 24 --pin-days 5", no_room_late_upload)
   expect_report(
-    "--worlds 2 --seed 3 {shape} --slots 4 --budget 20 --pin 7 --pin-days 6",
-    no_room_budget,
+    "no-room.txt",
+    "--worlds 3 --seed 1 --days 10 --viewers 30 --catalog 15 --uploads 2 --list-size 4 --newcomer-days 3 --position-bias 4 --pin 7 --pin-days 10",
+  )
+  expect_report(
+    "no-room-late-upload.txt",
+    "--worlds 2 --days 10 --viewers 30 --catalog 15 --uploads 2 --list-size 4 --newcomer-days 3 --pin 24 --pin-days 5",
+  )
+  expect_report(
+    "no-room-budget.txt",
+    "--worlds 2 --seed 3 --days 10 --viewers 30 --catalog 15 --uploads 2 --list-size 4 --newcomer-days 3 --slots 4 --budget 20 --pin 7 --pin-days 6",
   )
 }
-
-const no_lucky_videos: [u8] = embed "golden/no-lucky-videos.txt"
 
 test "worlds with no lucky videos are left out of the section on luck" with scenarios {
   expect_report(
-    "--worlds 6 --seed 2 --days 10 --viewers 60 --catalog 5 --uploads 2 --list-size 4"
-      + " --newcomer-days 3 --pin 24 --pin-days 0",
-    no_lucky_videos,
+    "no-lucky-videos.txt",
+    "--worlds 6 --seed 2 --days 10 --viewers 60 --catalog 5 --uploads 2 --list-size 4 --newcomer-days 3 --pin 24 --pin-days 0",
   )
 }
 
-const tie_winner: [u8] = embed "golden/tie-winner.txt"
-const tie_close_calls: [u8] = embed "golden/tie-close-calls.txt"
-const tie_budgets: [u8] = embed "golden/tie-budgets.txt"
-
-// Every list has all the videos, and their order doesn't matter, so every row is as satisfying.
-const tied = "--catalog 10 --uploads 0 --position-bias 0 --drift 0"
-
+// In these three, every list has all the videos, and their order doesn't matter, so every row is as
+// satisfying.
 test "when every row ties, the fewest slots win" with scenarios {
-  expect_report("{tied} --days 30 --seed 7", tie_winner)
+  expect_report(
+    "tie-winner.txt",
+    "--catalog 10 --uploads 0 --position-bias 0 --drift 0 --days 30 --seed 7",
+  )
 }
 
 test "when every row ties, none is clearly worse" with scenarios {
-  expect_report("{tied} --days 7 --seed 6", tie_close_calls)
+  expect_report(
+    "tie-close-calls.txt",
+    "--catalog 10 --uploads 0 --position-bias 0 --drift 0 --days 7 --seed 6",
+  )
 }
 
 test "when every row ties, the smallest budget wins" with scenarios {
-  expect_report("{tied} --days 7 --budget 100 --seed 21", tie_budgets)
+  expect_report(
+    "tie-budgets.txt",
+    "--catalog 10 --uploads 0 --position-bias 0 --drift 0 --days 7 --budget 100 --seed 21",
+  )
 }
 
 fn refusal(message: Str) -> CommandResult {

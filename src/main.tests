@@ -247,6 +247,43 @@ test "worlds with no lucky videos are left out of the section on luck" with scen
   )
 }
 
+test "a pin that had no room in a run's only list is reported, and that row can't win"
+    with scenarios {
+  expect_report(
+    "pin-one-list.txt",
+    "--worlds 1 --days 1 --viewers 1 --catalog 2 --uploads 1 --list-size 1 --pin 1 --pin-days 1",
+  )
+}
+
+test "the sweep of a long list tries each tenth of it, and --slots" with scenarios {
+  expect_report(
+    "long-list.txt",
+    "--worlds 2 --days 6 --viewers 12 --catalog 40 --uploads 2 --list-size 25 --slots 4 --newcomer-days 2 --drift 1",
+  )
+}
+
+test "the budgets that are compared may go above a billion" with scenarios {
+  expect_report(
+    "budget-largest.txt",
+    "--worlds 2 --days 6 --viewers 700 --catalog 5 --uploads 1 --list-size 3 --newcomer-days 3 --budget 1000000000",
+  )
+}
+
+test "a late pin, a budget and --drop-weak work together" with scenarios {
+  expect_report(
+    "budget-drop-weak-and-pin.txt",
+    "--worlds 3 --seed 2 --days 12 --viewers 60 --catalog 10 --uploads 2 --list-size 4 --slots 2 --newcomer-days 5 --budget 40 --drop-weak --pin 31 --pin-days 11",
+  )
+}
+
+test "the advice says so when Thompson sampling beats every number of reserved slots"
+    with scenarios {
+  expect_report(
+    "thompson-higher-still.txt",
+    "--seed -10 --worlds 3 --days 24 --viewers 60 --catalog 30 --uploads 1 --list-size 4 --newcomer-days 14",
+  )
+}
+
 // In these three, every list has all the videos, and their order doesn't matter, so every row is as
 // satisfying.
 test "when every row ties, the fewest slots win" with scenarios {

@@ -14,7 +14,7 @@ pub data Measures {
   top_share: F64?,  // of all clicks, for the most clicked videos that would fill one list
   gini: F64?,  // of clicks
   never_shown: F64?,  // as a share of all videos
-  newcomer_impressions: F64?,  // for the median upload
+  median_trial: F64?,  // in impressions, among the uploads whose trials have ended
   filled: F64?,  // the share of the reserved slots that went to turns
   pinned_lists: F64?,  // the share of the final quarter's lists that had the pinned video
   pinned_clicks: F64?,  // its share of that quarter's clicks
@@ -40,7 +40,7 @@ pub fn of(run: Run) -> Measures {
     top_share: stats.top_share(clicks, run.rules.list_size),
     gini: stats.gini(clicks),
     never_shown: stats.share(tallies.count(tally => tally.impressions == 0), tallies.size),
-    newcomer_impressions: stats.median(run.newcomer_impressions.map(count => F64(count))),
+    median_trial: stats.median(run.trials.map(count => F64(count))),
     filled: filled_share(run),
     pinned_lists: pinned_share(run, tally => tally.impressions, final_lists(run.world.shape)),
     pinned_clicks: pinned_share(run, tally => tally.clicks, final_clicks),

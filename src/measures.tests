@@ -27,8 +27,8 @@ test "under popularity, the launch's winners get every click, and uploads are ne
 test "an upload's trial is its impressions as a newcomer, once that's over" {
   // The dud has the reserved slot to itself on days 3 and 4.
   videos: List<(F64, Size)> = [(0.9, 0), (0.9, 0), (0.0, 3)]
-  expect of(run_with(:reserved(1), each(4, 8), videos)).newcomer_impressions == 800.0
-  expect of(run_with(:reserved(1), 3, videos)).newcomer_impressions is none
+  expect of(run_with(:reserved(1), each(4, 8), videos)).median_trial == 800.0
+  expect of(run_with(:reserved(1), 3, videos)).median_trial is none
 }
 
 test "filled is the share of the reserved slots that went to turns" {
@@ -112,9 +112,9 @@ test "each measure is what the report says it is" (seed: Int, counts: [Few; 6], 
   expect is_near(measured.never_shown, ratio(F64(unseen), world.videos.size))
 
   // No more than half of the trials are on either side of the median.
-  trials = run.newcomer_impressions.map(count => F64(count))
-  expect (measured.newcomer_impressions is none) == trials.is_empty()
-  if measured.newcomer_impressions is some(median) {
+  trials = run.trials.map(count => F64(count))
+  expect (measured.median_trial is none) == trials.is_empty()
+  if measured.median_trial is some(median) {
     expect 2 * trials.count(trial => trial < median) <= trials.size
     expect 2 * trials.count(trial => trial > median) <= trials.size
   }

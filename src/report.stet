@@ -4,7 +4,7 @@ import ./discovery { Miss }
 import ./measures { Measures }
 import ./rankers { Pin, Policy }
 import ./stats
-import ./study { Plan, Study, Trial, best }
+import ./study { Plan, Study, Outcome, best }
 
 const examples_per_ranker = 3
 
@@ -53,12 +53,12 @@ fn satisfaction(study: Study) -> Text {
     Taste shift is how much of their interest has moved to other topics.
     """
   var rows: Rows = [["Ranker", "All days", "Final quarter", "Taste shift"]]
-  for trial in study.compared {
+  for outcome in study.compared {
     rows.push([
-      name(trial.policy),
-      cell(trial, :score, world => world.satisfaction),
-      cell(trial, :score, world => world.final_satisfaction),
-      cell(trial, :percent, world => world.taste_shift),
+      name(outcome.policy),
+      cell(outcome, :score, world => world.satisfaction),
+      cell(outcome, :score, world => world.final_satisfaction),
+      cell(outcome, :percent, world => world.taste_shift),
     ])
   }
 
@@ -69,12 +69,12 @@ fn concentration(study: Study) -> Text {
   notes = "Gini is 0 if all videos get the same clicks, and near 1 if one gets them all."
   top = "Top {study.plan.rules.list_size}'s share of clicks"
   var rows: Rows = [["Ranker", top, "Gini", "Videos never shown"]]
-  for trial in study.compared {
+  for outcome in study.compared {
     rows.push([
-      name(trial.policy),
-      cell(trial, :percent, world => world.top_share),
-      cell(trial, :ratio, world => world.gini),
-      cell(trial, :percent, world => world.never_shown),
+      name(outcome.policy),
+      cell(outcome, :percent, world => world.top_share),
+      cell(outcome, :ratio, world => world.gini),
+      cell(outcome, :percent, world => world.never_shown),
     ])
   }
 
@@ -91,18 +91,18 @@ fn undiscovered(study: Study) -> Text {
   var examples: Rows = [
     ["Best ones missed", "World", "Video", "Appeal", "Day", "Impressions", "Clicks"],
   ]
-  for trial in study.compared {
-    good = trial.worlds.sum(world => Int(world.discovery.good))
-    misses = misses_by_appeal(trial)
+  for outcome in study.compared {
+    good = outcome.worlds.sum(world => Int(world.discovery.good))
+    misses = misses_by_appeal(outcome)
     rows.push([
-      name(trial.policy),
-      cell(trial, :percent, world => world.missed_share()),
+      name(outcome.policy),
+      cell(outcome, :percent, world => world.missed_share()),
       "{misses.size.with_commas()} of {good.with_commas()}",
     ])
 
     for (world, miss) in misses.first_items(examples_per_ranker) {
       examples.push([
-        name(trial.policy),
+        name(outcome.policy),
         "{world}",
         video_name(miss.video),
         Unit.score.format(miss.appeal),
@@ -118,9 +118,9 @@ fn undiscovered(study: Study) -> Text {
 }
 
 // Returns each miss with the number of its world, the most appealing first.
-fn misses_by_appeal(trial: Trial) -> List<(Int, Miss)> {
+fn misses_by_appeal(outcome: Outcome) -> List<(Int, Miss)> {
   var misses = List<(Int, Miss)>()
-  for index, world in trial.worlds {
+  for index, world in outcome.worlds {
     for miss in world.discovery.missed { misses.push((index + 1, miss)) }
   }
 
@@ -134,16 +134,16 @@ fn luck(study: Study) -> Text {
     Unlucky ones were in the top {size} by appeal, but not by clicks. There are as many
     of each. These are their shares of the final quarter's clicks.
     """
-  if study.compared.any(trial => trial.worlds.any(world => world.contest is none)) {
+  if study.compared.any(outcome => outcome.worlds.any(world => world.contest is none)) {
     notes.add("\nWorlds with no lucky videos are left out.")
   }
 
   var rows: Rows = [["Ranker", "Lucky", "Unlucky", "Worlds where luck won"]]
-  for trial in study.compared {
-    contests = trial.worlds.filter_map(world => world.contest)
+  for outcome in study.compared {
+    contests = outcome.worlds.filter_map(world => world.contest)
     wins = contests.count(contest => contest.luck_won())
     rows.push([
-      name(trial.policy),
+      name(outcome.policy),
       summary(contests.filter_map(contest => contest.lucky_share()), :percent),
       summary(contests.filter_map(contest => contest.unlucky_share()), :percent),
       if contests.is_empty() { "n/a" } else { "{wins} of {contests.size}" },
@@ -157,26 +157,26 @@ fn pinned(study: Study, pin: Pin) -> Text {
   notes =
     "These are video {video_name(pin.video)}'s shares of the final quarter's lists and clicks."
   var rows: Rows = [["Ranker", "Lists", "Clicks"]]
-  for trial in study.compared {
+  for outcome in study.compared {
     rows.push([
-      name(trial.policy),
-      cell(trial, :percent, world => world.pinned_lists),
-      cell(trial, :percent, world => world.pinned_clicks),
+      name(outcome.policy),
+      cell(outcome, :percent, world => world.pinned_lists),
+      cell(outcome, :percent, world => world.pinned_clicks),
     ])
   }
 
   var output = section("DOES A PINNED VIDEO STAY ON TOP?", notes, rows)
-  for trial in study.compared {
-    if not trial.had_room_for_pin() { output.add("\n{no_room(trial)}") }
+  for outcome in study.compared {
+    if not outcome.had_room_for_pin() { output.add("\n{no_room(outcome)}") }
   }
 
   output
 }
 
-fn no_room(trial: Trial) -> Text {
-  without = trial.worlds.sum(world => Int(world.lists_without_pin)).with_commas()
-  due = trial.worlds.sum(world => Int(world.lists_due_pin))
-  "With {name(trial.policy)}, the pin had no room in {without} of {counted(due, "list")}.\n"
+fn no_room(outcome: Outcome) -> Text {
+  without = outcome.worlds.sum(world => Int(world.lists_without_pin)).with_commas()
+  due = outcome.worlds.sum(world => Int(world.lists_due_pin))
+  "With {name(outcome.policy)}, the pin had no room in {without} of {counted(due, "list")}.\n"
 }
 
 fn exploration(study: Study) -> Text {
@@ -185,58 +185,58 @@ fn exploration(study: Study) -> Text {
     The slots that aren't reserved go to the best click rates.
     """
   var rows: Rows = [["Ranker", "Trial", "Satisfaction", "Final quarter", "Never discovered"]]
-  for trial in study.sweep + study.compared.filter(trial => trial.policy is :thompson) {
+  for outcome in study.sweep + study.compared.filter(outcome => outcome.policy is :thompson) {
     rows.push([
-      name(trial.policy),
-      cell(trial, :count, world => world.newcomer_impressions),
-      cell(trial, :score, world => world.satisfaction),
-      cell(trial, :score, world => world.final_satisfaction),
-      cell(trial, :percent, world => world.missed_share()),
+      name(outcome.policy),
+      cell(outcome, :count, world => world.median_trial),
+      cell(outcome, :score, world => world.satisfaction),
+      cell(outcome, :score, world => world.final_satisfaction),
+      cell(outcome, :percent, world => world.missed_share()),
     ])
   }
 
   var output = section("HOW MUCH EXPLORATION DO NEW VIDEOS NEED?", notes, rows) + "\n"
-  for trial in study.sweep {
-    if not trial.had_room_for_pin() {
-      output.add("{no_room(trial)}That row is left out of this advice.\n")
+  for outcome in study.sweep {
+    if not outcome.had_room_for_pin() {
+      output.add("{no_room(outcome)}That row is left out of this advice.\n")
     }
   }
 
   // The row with no reserved slots always has room.
-  sweep = study.sweep.filter(trial => trial.had_room_for_pin())
-  rankers = study.compared.filter(trial => trial.had_room_for_pin())
+  sweep = study.sweep.filter(outcome => outcome.had_room_for_pin())
+  rankers = study.compared.filter(outcome => outcome.had_room_for_pin())
   output + advice(sweep) + better_rankers(rankers, sweep)
 }
 
-fn advice(sweep: [Trial]) -> Text {
-  leader = best(sweep) else panic("a sweep has trials")
+fn advice(sweep: [Outcome]) -> Text {
+  leader = best(sweep) else panic("a sweep has outcomes")
   var output = "Of these slot counts, satisfaction was highest with {name(leader.policy)}.\n"
-  if stats.mean(leader.figures(world => world.newcomer_impressions)) is some(impressions) {
+  if stats.mean(leader.figures(world => world.median_trial)) is some(impressions) {
     count = impressions.round().to_int() else panic("a mean of counts fits in an Int")
     output.add("That gave the median upload a trial of {counted(count, "impression")}.\n")
   }
 
-  var others = List<(Text, Trial)>()
-  for trial in sweep {
-    if trial.policy is :reserved(slots) and trial.policy != leader.policy {
-      others.push(("{slots}", trial))
+  var others = List<(Text, Outcome)>()
+  for outcome in sweep {
+    if outcome.policy is :reserved(slots) and outcome.policy != leader.policy {
+      others.push(("{slots}", outcome))
     }
   }
 
   output + close_calls("Slot counts", leader, others)
 }
 
-// Names those of the other trials that weren't clearly worse than the leader, if there are any.
-fn close_calls(kind: Str, leader: Trial, others: [(Text, Trial)]) -> Text {
+// Names those of the other outcomes that weren't clearly worse than the leader, if there are any.
+fn close_calls(kind: Str, leader: Outcome, others: [(Text, Outcome)]) -> Text {
   scores = leader.figures(world => world.satisfaction)
   if scores.size == 1 {
     return "One world can't show whether that's more than chance.\n"
   }
 
   var close = List<Text>()
-  for (label, trial) in others {
-    is_clearly_worse = leader.beats(trial)
-      and stats.is_clearly_above(scores, trial.figures(world => world.satisfaction))
+  for (label, outcome) in others {
+    is_clearly_worse = leader.beats(outcome)
+      and stats.is_clearly_above(scores, outcome.figures(world => world.satisfaction))
     if not is_clearly_worse { close.push(label) }
   }
 
@@ -244,9 +244,10 @@ fn close_calls(kind: Str, leader: Trial, others: [(Text, Trial)]) -> Text {
 }
 
 // Names any rankers that beat every number of reserved slots.
-fn better_rankers(rankers: [Trial], sweep: [Trial]) -> Text {
-  names =
-    rankers.filter(trial => sweep.all(tried => trial.beats(tried))).map(trial => name(trial.policy))
+fn better_rankers(rankers: [Outcome], sweep: [Outcome]) -> Text {
+  names = rankers
+    .filter(outcome => sweep.all(tried => outcome.beats(tried)))
+    .map(outcome => name(outcome.policy))
   if names.is_empty() {
     ""
   } else {
@@ -260,14 +261,14 @@ fn budgets(study: Study) -> Text {
   var rows: Rows = [
     ["Budget", "Trial", "Filled", "Satisfaction", "Final quarter", "Never discovered"],
   ]
-  for trial in study.budgets {
+  for outcome in study.budgets {
     rows.push([
-      budget_name(trial.budget),
-      cell(trial, :count, world => world.newcomer_impressions),
-      cell(trial, :percent, world => world.filled),
-      cell(trial, :score, world => world.satisfaction),
-      cell(trial, :score, world => world.final_satisfaction),
-      cell(trial, :percent, world => world.missed_share()),
+      budget_name(outcome.budget),
+      cell(outcome, :count, world => world.median_trial),
+      cell(outcome, :percent, world => world.filled),
+      cell(outcome, :score, world => world.satisfaction),
+      cell(outcome, :score, world => world.final_satisfaction),
+      cell(outcome, :percent, world => world.missed_share()),
     ])
   }
 
@@ -275,15 +276,15 @@ fn budgets(study: Study) -> Text {
   "{compared}\n{budget_advice(study.budgets)}"
 }
 
-fn budget_advice(trials: [Trial]) -> Text {
-  if trials.any(trial => not trial.had_room_for_pin()) {
+fn budget_advice(outcomes: [Outcome]) -> Text {
+  if outcomes.any(outcome => not outcome.had_room_for_pin()) {
     return "Some lists had no room for the pin, so these budgets can't be compared.\n"
   }
 
-  leader = best(trials) else panic("budgets have trials")
-  others = trials
-    .filter(trial => trial.budget != leader.budget)
-    .map(trial => (budget_name(trial.budget).lower_ascii(), trial))
+  leader = best(outcomes) else panic("budgets have outcomes")
+  others = outcomes
+    .filter(outcome => outcome.budget != leader.budget)
+    .map(outcome => (budget_name(outcome.budget).lower_ascii(), outcome))
   "Of these budgets, satisfaction was highest with {budget_name(leader.budget).lower_ascii()}.\n"
     + close_calls("Budgets", leader, others)
 }
@@ -310,8 +311,8 @@ table Unit | scale: F64 | places: Size | suffix: Str {
 fn Unit.format(self, value: F64) -> Text { (value * @scale).to_fixed(@places) }
 
 // Sums up a figure over the worlds that define it.
-fn cell(trial: Trial, unit: Unit, figure: fn(Measures) -> F64?) -> Text {
-  summary(trial.figures(figure), unit)
+fn cell(outcome: Outcome, unit: Unit, figure: fn(Measures) -> F64?) -> Text {
+  summary(outcome.figures(figure), unit)
 }
 
 fn summary(values: [F64], unit: Unit) -> Text {

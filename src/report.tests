@@ -11,24 +11,24 @@ expect summary([0.1, 0.3], :percent) == "20% ±10"
 expect summary([0.25], :percent) == "25%"
 expect summary([], :score) == "n/a"
 
-// A trial with this satisfaction in each world.
-fn trial_with(slots: Size, satisfaction: [F64]) -> Trial {
+// An outcome with this satisfaction in each world.
+fn outcome_with(slots: Size, satisfaction: [F64]) -> Outcome {
   measured = measures.of(fixtures.run_with(:popularity, 1, [(0.5, 0)]))
-  Trial {
+  Outcome {
     policy: :reserved(slots),
     worlds: satisfaction.map(score => Measures {
       ..measured,
       satisfaction: score,
-      newcomer_impressions: 100.0 * F64(slots),
+      median_trial: 100.0 * F64(slots),
     }),
   }
 }
 
 test "the advice names the best number of slots, and those that are too close to call" {
   sweep = [
-    trial_with(0, [0.20, 0.30, 0.40]),
-    trial_with(1, [0.31, 0.40, 0.51]),
-    trial_with(2, [0.32, 0.37, 0.51]),
+    outcome_with(0, [0.20, 0.30, 0.40]),
+    outcome_with(1, [0.31, 0.40, 0.51]),
+    outcome_with(2, [0.32, 0.37, 0.51]),
   ]
   expect advice(sweep) == """
     Of these slot counts, satisfaction was highest with 1 reserved slot.
@@ -41,20 +41,20 @@ test "the advice names the best number of slots, and those that are too close to
 
 test "the advice words a trial's impressions like any other count" {
   (impressions, words) = each((1.2, "1 impression"), (1.7, "2 impressions"))
-  var trial = trial_with(1, [0.3])
-  trial.worlds[0].newcomer_impressions = impressions
-  expect advice([trial]).contains("a trial of {words}.\n")
+  var outcome = outcome_with(1, [0.3])
+  outcome.worlds[0].median_trial = impressions
+  expect advice([outcome]).contains("a trial of {words}.\n")
 }
 
 test "the advice on budgets can be no limit, and leaves out those that were clearly worse" {
-  trials = [
-    Trial { ..trial_with(1, [0.20, 0.30, 0.40]), budget: 1 },
-    Trial { ..trial_with(1, [0.32, 0.37, 0.51]), budget: 1000 },
-    Trial { ..trial_with(1, [0.31, 0.40, 0.51]), budget: none },
+  outcomes = [
+    Outcome { ..outcome_with(1, [0.20, 0.30, 0.40]), budget: 1 },
+    Outcome { ..outcome_with(1, [0.32, 0.37, 0.51]), budget: 1000 },
+    Outcome { ..outcome_with(1, [0.31, 0.40, 0.51]), budget: none },
   ]
   highest = "Of these budgets, satisfaction was highest with no limit.\n"
-  expect budget_advice(trials) == highest + "Budgets that weren't clearly worse: 1,000 turns.\n"
-  expect budget_advice([trials[0], trials[2]]) == highest
+  expect budget_advice(outcomes) == highest + "Budgets that weren't clearly worse: 1,000 turns.\n"
+  expect budget_advice([outcomes[0], outcomes[2]]) == highest
 }
 
 // Every figure is different, so that one in the wrong column shows.
@@ -67,7 +67,7 @@ test "each figure appears under its own heading" {
     top_share: 0.14,
     gini: 0.15,
     never_shown: 0.16,
-    newcomer_impressions: 17.0,
+    median_trial: 17.0,
     filled: 0.21,
     pinned_lists: none,
     pinned_clicks: none,
@@ -87,8 +87,8 @@ test "each figure appears under its own heading" {
     slots: 2,
   }
 
-  trial = Trial { policy: :reserved(2), worlds: [measured] }
-  expect text(Study { plan, compared: [trial], sweep: [trial] }) == """
+  outcome = Outcome { policy: :reserved(2), worlds: [measured] }
+  expect text(Study { plan, compared: [outcome], sweep: [outcome] }) == """
     Recommendation feedback sandbox
     1 world from seed 5, 60 days, 30 viewers, lists of 4
     20 videos at the launch, then 3 uploads a day
@@ -153,7 +153,7 @@ fn names_in(words: Str) -> List<Text> { rows_in(words)[1..].map(row => "{row.cut
 
 // Two worlds with no misses, where the sweep's best isn't the number of slots that's compared.
 fn calm_study() -> Study {
-  sweep = [trial_with(0, [0.2, 0.2]), trial_with(1, [0.3, 0.3]), trial_with(2, [0.4, 0.4])]
+  sweep = [outcome_with(0, [0.2, 0.2]), outcome_with(1, [0.3, 0.3]), outcome_with(2, [0.4, 0.4])]
   Study {
     plan: Plan {
       worlds: 2,
@@ -164,8 +164,8 @@ fn calm_study() -> Study {
       slots: 1,
     },
     compared: [
-      Trial { ..trial_with(0, [0.1, 0.1]), policy: :popularity },
-      Trial { ..trial_with(0, [0.5, 0.5]), policy: :thompson },
+      Outcome { ..outcome_with(0, [0.1, 0.1]), policy: :popularity },
+      Outcome { ..outcome_with(0, [0.5, 0.5]), policy: :thompson },
       sweep[1],
     ],
     sweep,
@@ -190,12 +190,12 @@ test "the advice names the best slot count, and just those rankers that did bett
   scores: [[Quarters; 2]; 5],
 ) {
   var drawn = calm_study()
-  trials = List.filled_by(5, at => trial_with(at, scores[at].map(score => F64(score) / 4.0)))
-  drawn.sweep = copy trials[..3]
+  outcomes = List.filled_by(5, at => outcome_with(at, scores[at].map(score => F64(score) / 4.0)))
+  drawn.sweep = copy outcomes[..3]
   drawn.compared = [
-    Trial { ..trials[3], policy: :popularity },
-    Trial { ..trials[4], policy: :thompson },
-    trials[1],
+    Outcome { ..outcomes[3], policy: :popularity },
+    Outcome { ..outcomes[4], policy: :thompson },
+    outcomes[1],
   ]
 
   totals = scores.map(pair => pair[0] + pair[1])
@@ -221,11 +221,11 @@ test "the advice tells rows apart just where they're more than a billionth apart
   thompson: Steps,
 ) {
   var drawn = calm_study()
-  drawn.sweep = List.filled_by(4, at => trial_with(at, raised_by(rows[at])))
-  drawn.budgets = List.filled_by(4, at => Trial { ..drawn.sweep[at], budget: at + 2 })
+  drawn.sweep = List.filled_by(4, at => outcome_with(at, raised_by(rows[at])))
+  drawn.budgets = List.filled_by(4, at => Outcome { ..drawn.sweep[at], budget: at + 2 })
   drawn.compared = [
-    Trial { ..trial_with(0, raised_by(popularity)), policy: :popularity },
-    Trial { ..trial_with(0, raised_by(thompson)), policy: :thompson },
+    Outcome { ..outcome_with(0, raised_by(popularity)), policy: :popularity },
+    Outcome { ..outcome_with(0, raised_by(thompson)), policy: :thompson },
     drawn.sweep[1],
   ]
 
@@ -378,8 +378,8 @@ test "the report owns up to every list that went without the pin, and to no othe
       + " {without} of {total.with_noun("list", "lists")}.\n"
     notices.add("{notice}That row is left out of this advice.\n")
     if slots == plan.slots { own_notice = notice }
-    fair.sweep.retain(trial => trial.policy != :reserved(slots))
-    fair.compared.retain(trial => trial.policy != :reserved(slots))
+    fair.sweep.retain(outcome => outcome.policy != :reserved(slots))
+    fair.compared.retain(outcome => outcome.policy != :reserved(slots))
   }
 
   // The rest of the advice is what it would be if those rows had never been run.
@@ -392,7 +392,7 @@ test "the report owns up to every list that went without the pin, and to no othe
     expect last_paragraph(pinned(whole, pin)) == own_notice
   }
 
-  if whole.budgets.any(trial => unpinned_lists(plan, plan.slots, trial.budget).0 > 0) {
+  if whole.budgets.any(outcome => unpinned_lists(plan, plan.slots, outcome.budget).0 > 0) {
     expect last_paragraph(budgets(whole))
       == "Some lists had no room for the pin, so these budgets can't be compared.\n"
   } else if budget is not none {
@@ -427,7 +427,9 @@ test "the section on luck is about just those worlds that had a lucky video" (
   whole = study.run(plan)
   kept = List.filled_by(worlds, index => index).filter(index => has_lucky_video(plan, index + 1))
   var contested = copy whole
-  for edit trial in contested.compared { trial.worlds = kept.map(index => trial.worlds[index]) }
+  for edit outcome in contested.compared {
+    outcome.worlds = kept.map(index => outcome.worlds[index])
+  }
 
   words = luck(whole)
   expect words.contains("clicks.\nWorlds with no lucky videos are left out.\n\n")

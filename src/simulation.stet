@@ -19,8 +19,8 @@ pub type Run {
   pub readonly tastes: List<Taste>,
   // For each day, the viewers' mean interest in the videos that they looked at.
   pub readonly satisfaction: List<F64> = [],
-  // The impressions that each upload had when it stopped being a newcomer.
-  pub readonly newcomer_impressions: List<Size> = [],
+  // Each upload's trial, which is the impressions that it had when it stopped being a newcomer.
+  pub readonly trials: List<Size> = [],
   // Each video's turns in the reserved slots, which one day's ranker hands on to the next.
   pub readonly turns: List<Size> = [],
   // The lists on the pin's days, from its upload on, and those of them that had no room for it.
@@ -253,7 +253,7 @@ fn Run.play_day(edit self) {
   for tally in @history.videos {
     days_online = @history.today - tally.uploaded_on + 1
     if tally.uploaded_on > 0 and days_online == @rules.newcomer_days {
-      @newcomer_impressions.push(tally.impressions)
+      @trials.push(tally.impressions)
     }
   }
 }

@@ -95,7 +95,7 @@ fn expect_same_as_model(world: World, policy: Policy, rules: Rules, behavior: Be
     }
   }
 
-  expect played.newcomer_impressions == trials
+  expect played.trials == trials
 }
 
 type Few = Int where 1 <= it <= 7

@@ -23,81 +23,85 @@ fn Plan.with_budget(self, budget: Size?) -> Plan {
 }
 
 // One ranker's measures in each world.
-pub data Trial { policy: Policy, budget: Size? = none, worlds: List<Measures> }
+pub data Outcome { policy: Policy, budget: Size? = none, worlds: List<Measures> }
 
 // Returns a figure from each world that defines it.
-pub fn Trial.figures(self, figure: fn(Measures) -> F64?) -> List<F64> { @worlds.filter_map(figure) }
+pub fn Outcome.figures(self, figure: fn(Measures) -> F64?) -> List<F64> {
+  @worlds.filter_map(figure)
+}
 
-// A trial that didn't have room went without some of the pin, so it can't be compared with others.
-pub fn Trial.had_room_for_pin(self) -> Bool { @worlds.all(world => world.lists_without_pin == 0) }
+// An outcome that didn't have room went without some of the pin, so it can't be compared with
+// others.
+pub fn Outcome.had_room_for_pin(self) -> Bool { @worlds.all(world => world.lists_without_pin == 0) }
 
 // A billionth of a point out of 100. Rounding alone can put equal means a little apart.
 const tie_margin = 1e-9 / 100.0
 
-// True if a trial's mean satisfaction is above another's, and doesn't tie with it.
-pub fn Trial.beats(self, other: Trial) -> Bool {
+// True if an outcome's mean satisfaction is above another's, and doesn't tie with it.
+pub fn Outcome.beats(self, other: Outcome) -> Bool {
   @mean_satisfaction() - other.mean_satisfaction() > tie_margin
 }
 
-fn Trial.mean_satisfaction(self) -> F64 {
-  stats.mean(@figures(world => world.satisfaction)) else panic("a trial has ranked days")
+fn Outcome.mean_satisfaction(self) -> F64 {
+  stats.mean(@figures(world => world.satisfaction)) else panic("an outcome has ranked days")
 }
 
 pub data Study {
   plan: Plan,
-  compared: List<Trial>,      // popularity, Thompson sampling and the plan's reserved slots
-  sweep: List<Trial>,         // from no reserved slots to all of them
-  budgets: List<Trial> = [],  // from the smallest to no limit, if the plan has a budget
+  compared: List<Outcome>,      // popularity, Thompson sampling and the plan's reserved slots
+  sweep: List<Outcome>,         // from no reserved slots to all of them
+  budgets: List<Outcome> = [],  // from the smallest to no limit, if the plan has a budget
 }
 
-// True if a trial has each of the plan's worlds, played by the plan's rules and the trial's policy.
-spec fn is_fair(trial: Trial, plan: Plan) -> Bool {
-  trial.budget == plan.rules.budget
-    and trial.worlds.size == plan.worlds
-    and every index, measured in trial.worlds {
+// True if an outcome has each of the plan's worlds, played by the plan's rules and the outcome's
+// policy.
+spec fn is_fair(outcome: Outcome, plan: Plan) -> Bool {
+  outcome.budget == plan.rules.budget
+    and outcome.worlds.size == plan.worlds
+    and every index, measured in outcome.worlds {
       world = worlds.invent(plan.shape, plan.seed, index + 1)
       identical(
         measured,
-        measures.of(simulation.run(world, trial.policy, plan.rules, plan.behavior)),
+        measures.of(simulation.run(world, outcome.policy, plan.rules, plan.behavior)),
       )
     }
 }
 
 pub fn run(plan: Plan) -> Study {
-  claim every trial in result.compared { is_fair(trial, plan) }
-  claim every trial in result.sweep { is_fair(trial, plan) }
-  claim result.compared.map(trial => trial.policy)
+  claim every outcome in result.compared { is_fair(outcome, plan) }
+  claim every outcome in result.sweep { is_fair(outcome, plan) }
+  claim result.compared.map(outcome => outcome.policy)
     == [:popularity, :thompson, :reserved(plan.slots)]
   claim identical(result.plan, plan)
 
   // Only the budget changes from one of these to the next.
-  claim every trial in result.budgets {
-    trial.policy == :reserved(plan.slots) and is_fair(trial, plan.with_budget(trial.budget))
+  claim every outcome in result.budgets {
+    outcome.policy == :reserved(plan.slots) and is_fair(outcome, plan.with_budget(outcome.budget))
   }
 
-  claim result.budgets.map(trial => trial.budget) == budgets_to_try(plan.rules.budget)
+  claim result.budgets.map(outcome => outcome.budget) == budgets_to_try(plan.rules.budget)
 
   var compared =
-    parallel.map([Policy.popularity, Policy.thompson], policy => run_trial(plan, policy))
+    parallel.map([Policy.popularity, Policy.thompson], policy => run_ranker(plan, policy))
   sweep = parallel.map(
     slots_to_try(plan.rules.list_size, plan.slots),
-    slots => run_trial(plan, :reserved(slots)),
+    slots => run_ranker(plan, :reserved(slots)),
   )
-  prove sweep.count(trial => trial.policy == :reserved(plan.slots)) == 1
-  compared.append(sweep.filter(trial => trial.policy == :reserved(plan.slots)))
+  prove sweep.count(outcome => outcome.policy == :reserved(plan.slots)) == 1
+  compared.append(sweep.filter(outcome => outcome.policy == :reserved(plan.slots)))
   Study { plan, compared, sweep, budgets: run_budgets(plan) }
 }
 
-fn run_budgets(plan: Plan) -> List<Trial> {
-  claim every trial in result {
-    trial.policy == :reserved(plan.slots) and is_fair(trial, plan.with_budget(trial.budget))
+fn run_budgets(plan: Plan) -> List<Outcome> {
+  claim every outcome in result {
+    outcome.policy == :reserved(plan.slots) and is_fair(outcome, plan.with_budget(outcome.budget))
   }
 
-  claim result.map(trial => trial.budget) == budgets_to_try(plan.rules.budget)
+  claim result.map(outcome => outcome.budget) == budgets_to_try(plan.rules.budget)
 
   parallel.map(
     budgets_to_try(plan.rules.budget),
-    budget => run_trial(plan.with_budget(budget), :reserved(plan.slots)),
+    budget => run_ranker(plan.with_budget(budget), :reserved(plan.slots)),
   )
 }
 
@@ -120,12 +124,12 @@ fn budgets_to_try(chosen: Size?) -> List<Size?> {
   budgets
 }
 
-// Returns the first trial whose satisfaction ties with the highest, if there are any trials.
-pub fn best(trials: [Trial]) -> Trial? {
-  trials.filter(trial => not trials.any(other => other.beats(trial))).first()
+// Returns the first outcome whose satisfaction ties with the highest, if there are any outcomes.
+pub fn best(outcomes: [Outcome]) -> Outcome? {
+  outcomes.filter(outcome => not outcomes.any(other => other.beats(outcome))).first()
 }
 
-fn run_trial(plan: Plan, policy: Policy) -> Trial {
+fn run_ranker(plan: Plan, policy: Policy) -> Outcome {
   claim result.policy == policy and is_fair(result, plan)
 
   results = parallel.filled_by(plan.worlds, index => {
@@ -133,5 +137,5 @@ fn run_trial(plan: Plan, policy: Policy) -> Trial {
     measures.of(simulation.run(world, policy, plan.rules, plan.behavior))
   })
 
-  Trial { policy, budget: plan.rules.budget, worlds: results }
+  Outcome { policy, budget: plan.rules.budget, worlds: results }
 }

@@ -19,18 +19,18 @@ const small = Plan {
 
 test "every ranker meets the same worlds, which differ from each other" {
   study = run(small)
-  expect study.compared.map(trial => trial.policy) == [:popularity, :thompson, :reserved(2)]
-  for trial in study.compared + study.sweep {
-    expect trial.worlds.size == 2 and trial.worlds[0] != trial.worlds[1]
+  expect study.compared.map(outcome => outcome.policy) == [:popularity, :thompson, :reserved(2)]
+  for outcome in study.compared + study.sweep {
+    expect outcome.worlds.size == 2 and outcome.worlds[0] != outcome.worlds[1]
     for index in 0..2 {
       world = worlds.invent(small.shape, 1, index + 1)
-      expect trial.worlds[index]
-        == measures.of(simulation.run(world, trial.policy, small.rules, small.behavior))
+      expect outcome.worlds[index]
+        == measures.of(simulation.run(world, outcome.policy, small.rules, small.behavior))
     }
   }
 }
 
-test "the best trial has the highest mean, and a tie goes to fewer slots" {
+test "the best outcome has the highest mean, and a tie goes to fewer slots" {
   var sweep = run(small).sweep
   for slots, satisfaction in [0.1, 0.3, 0.3, 0.2] {
     for edit world in sweep[slots].worlds { world.satisfaction = satisfaction }

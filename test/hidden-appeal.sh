@@ -43,8 +43,8 @@ start_over
 cat >> src/main.stet <<'END'
 
 pub fn missed_appeal() -> F64 {
-  trial = study.run(Options { slots: none }.plan()).compared[0]
-  trial.worlds[0].discovery.missed[0].appeal
+  outcome = study.run(Options { slots: none }.plan()).compared[0]
+  outcome.worlds[0].discovery.missed[0].appeal
 }
 END
 expect_refused main missed_appeal

@@ -11,6 +11,7 @@ limits src/main.stet
   only src/study may use src/simulation.stet
   only src/measures, src/report may use src/luck.stet, src/discovery.stet
   only src/study, src/report may use src/measures.stet
-  only src/main, src/report may use src/study.stet
+  only src/main, src/advice, src/report may use src/study.stet
+  only src/report may use src/advice.stet
   only src/main may use src/report.stet
   only src/main may use src/main.stet

@@ -1,5 +1,6 @@
 // These tests run the real main on a simulated machine.
 import server/scenarios { CommandResult, run_command }
+import ./fixtures { last_paragraph }
 
 fn with_tool(scene: fn()) { scenarios.run(main, autostart: false, scene) }
 
@@ -63,7 +64,7 @@ test "the advice says so when popularity beats every number of reserved slots" w
     expect printed.contains("  Popularity         19.5 ±")
     expect printed.contains("  0 reserved slots     n/a     18.5 ±")
 
-    advice = printed.split_text("\n\n").last() else panic("a report has paragraphs")
+    advice = last_paragraph(printed)
     expect advice.contains("highest with 0 reserved slots") and advice.contains("Popularity")
   })
 }

@@ -1,10 +1,11 @@
 // Words a study for the terminal.
 import unicode
+import ./advice { SlotAdvice, Verdict }
 import ./discovery { Miss }
 import ./measures { Measures }
 import ./rankers { Pin, Policy }
 import ./stats
-import ./study { Plan, Study, Outcome, best }
+import ./study { Plan, Study, Outcome }
 
 const examples_per_ranker = 3
 
@@ -195,64 +196,29 @@ fn exploration(study: Study) -> Text {
     ])
   }
 
-  var output = section("HOW MUCH EXPLORATION DO NEW VIDEOS NEED?", notes, rows) + "\n"
-  for outcome in study.sweep {
-    if not outcome.had_room_for_pin() {
-      output.add("{no_room(outcome)}That row is left out of this advice.\n")
-    }
-  }
-
-  // The row with no reserved slots always has room.
-  sweep = study.sweep.filter(outcome => outcome.had_room_for_pin())
-  rankers = study.compared.filter(outcome => outcome.had_room_for_pin())
-  output + advice(sweep) + better_rankers(rankers, sweep)
+  compared = section("HOW MUCH EXPLORATION DO NEW VIDEOS NEED?", notes, rows)
+  "{compared}\n{slot_advice(advice.on_slots(study))}"
 }
 
-fn advice(sweep: [Outcome]) -> Text {
-  leader = best(sweep) else panic("a sweep has outcomes")
-  var output = "Of these slot counts, satisfaction was highest with {name(leader.policy)}.\n"
-  if stats.mean(leader.figures(world => world.median_trial)) is some(impressions) {
-    count = impressions.round().to_int() else panic("a mean of counts fits in an Int")
+fn slot_advice(advised: SlotAdvice) -> Text {
+  var output = ""
+  for outcome in advised.left_out {
+    output.add("{no_room(outcome)}That row is left out of this advice.\n")
+  }
+
+  winner = advised.verdict.winner
+  output.add("Of these slot counts, satisfaction was highest with {name(winner.policy)}.\n")
+  if stats.mean(winner.figures(world => world.median_trial)) is some(trial) {
+    count = trial.round().to_int() else panic("a mean of counts fits in an Int")
     output.add("That gave the median upload a trial of {counted(count, "impression")}.\n")
   }
 
-  var others = List<(Text, Outcome)>()
-  for outcome in sweep {
-    if outcome.policy is :reserved(slots) and outcome.policy != leader.policy {
-      others.push(("{slots}", outcome))
-    }
-  }
-
-  output + close_calls("Slot counts", leader, others)
-}
-
-// Names those of the other outcomes that weren't clearly worse than the leader, if there are any.
-fn close_calls(kind: Str, leader: Outcome, others: [(Text, Outcome)]) -> Text {
-  scores = leader.figures(world => world.satisfaction)
-  if scores.size == 1 {
-    return "One world can't show whether that's more than chance.\n"
-  }
-
-  var close = List<Text>()
-  for (label, outcome) in others {
-    is_clearly_worse = leader.beats(outcome)
-      and stats.is_clearly_above(scores, outcome.figures(world => world.satisfaction))
-    if not is_clearly_worse { close.push(label) }
-  }
-
-  if close.is_empty() { "" } else { "{kind} that weren't clearly worse: {close.join(", ")}.\n" }
-}
-
-// Names any rankers that beat every number of reserved slots.
-fn better_rankers(rankers: [Outcome], sweep: [Outcome]) -> Text {
-  names = rankers
-    .filter(outcome => sweep.all(tried => outcome.beats(tried)))
-    .map(outcome => name(outcome.policy))
-  if names.is_empty() {
-    ""
-  } else {
-    "Rankers with higher satisfaction still: {names.join(", ")}.\n"
-  }
+  output.add(close_calls("Slot counts", advised.verdict, outcome => slot_count(outcome.policy)))
+  output + listed(
+    "Rankers with higher satisfaction still",
+    advised.higher_still,
+    outcome => name(outcome.policy),
+  )
 }
 
 fn budgets(study: Study) -> Text {
@@ -273,20 +239,24 @@ fn budgets(study: Study) -> Text {
   }
 
   compared = section("HOW LARGE A BUDGET DO NEW VIDEOS NEED?", notes, rows)
-  "{compared}\n{budget_advice(study.budgets)}"
+  "{compared}\n{budget_advice(advice.on_budgets(study))}"
 }
 
-fn budget_advice(outcomes: [Outcome]) -> Text {
-  if outcomes.any(outcome => not outcome.had_room_for_pin()) {
-    return "Some lists had no room for the pin, so these budgets can't be compared.\n"
-  }
+fn budget_advice(advised: Verdict?) -> Text {
+  verdict =
+    advised else return "Some lists had no room for the pin, so these budgets can't be compared.\n"
+  "Of these budgets, satisfaction was highest with {budget_in_sentence(verdict.winner)}.\n"
+    + close_calls("Budgets", verdict, budget_in_sentence)
+}
 
-  leader = best(outcomes) else panic("budgets have outcomes")
-  others = outcomes
-    .filter(outcome => outcome.budget != leader.budget)
-    .map(outcome => (budget_name(outcome.budget).lower_ascii(), outcome))
-  "Of these budgets, satisfaction was highest with {budget_name(leader.budget).lower_ascii()}.\n"
-    + close_calls("Budgets", leader, others)
+fn close_calls(kind: Str, verdict: Verdict, label: fn(Outcome) -> Text) -> Text {
+  close = verdict.close_calls else return "One world can't show whether that's more than chance.\n"
+  listed("{kind} that weren't clearly worse", close, label)
+}
+
+// Returns a line that names the outcomes, or no line if there are none.
+fn listed(opening: Str, outcomes: [Outcome], label: fn(Outcome) -> Text) -> Text {
+  if outcomes.is_empty() { "" } else { "{opening}: {outcomes.map(label).join(", ")}.\n" }
 }
 
 // The headings, and then the cells of each row.
@@ -330,10 +300,17 @@ fn name(policy: Policy) -> Text {
   }
 }
 
+fn slot_count(policy: Policy) -> Text {
+  :reserved(slots) = policy else panic("a sweep only has reserved slots")
+  "{slots}"
+}
+
 fn video_name(video: Int) -> Text { "#{video + 1}" }
 
 fn budget_name(budget: Size?) -> Text {
   if budget is some(turns) { counted(turns, "turn") } else { "No limit" }
 }
+
+fn budget_in_sentence(outcome: Outcome) -> Text { budget_name(outcome.budget).lower_ascii() }
 
 fn counted(count: Int, noun: Str) -> Text { count.with_noun(noun, "{noun}s") }

@@ -1,5 +1,5 @@
 import ./discovery { Discovery }
-import ./fixtures
+import ./fixtures { calm_study, last_paragraph, outcome_with }
 import ./luck { Contest }
 import ./model
 import ./rankers { Rules }
@@ -11,50 +11,45 @@ expect summary([0.1, 0.3], :percent) == "20% ±10"
 expect summary([0.25], :percent) == "25%"
 expect summary([], :score) == "n/a"
 
-// An outcome with this satisfaction in each world.
-fn outcome_with(slots: Size, satisfaction: [F64]) -> Outcome {
-  measured = measures.of(fixtures.run_with(:popularity, 1, [(0.5, 0)]))
-  Outcome {
-    policy: :reserved(slots),
-    worlds: satisfaction.map(score => Measures {
-      ..measured,
-      satisfaction: score,
-      median_trial: 100.0 * F64(slots),
-    }),
+test "the advice on slots names the winner, its trial, the close calls and any better rankers" {
+  calm = calm_study()
+  var advised = SlotAdvice {
+    left_out: [],
+    verdict: Verdict { winner: calm.sweep[1], close_calls: [] },
+    higher_still: [],
   }
-}
 
-test "the advice names the best number of slots, and those that are too close to call" {
-  sweep = [
-    outcome_with(0, [0.20, 0.30, 0.40]),
-    outcome_with(1, [0.31, 0.40, 0.51]),
-    outcome_with(2, [0.32, 0.37, 0.51]),
-  ]
-  expect advice(sweep) == """
+  opening = """
     Of these slot counts, satisfaction was highest with 1 reserved slot.
     That gave the median upload a trial of 100 impressions.
-    Slot counts that weren't clearly worse: 2.
 
     """
-  expect not advice(sweep[..2]).contains("clearly")
+  expect slot_advice(advised) == opening
+
+  advised.verdict.close_calls = [calm.sweep[0], calm.sweep[2]]
+  advised.higher_still = copy calm.compared[..2]
+  expect slot_advice(advised) == opening + """
+    Slot counts that weren't clearly worse: 0, 2.
+    Rankers with higher satisfaction still: Popularity, Thompson sampling.
+
+    """
 }
 
 test "the advice words a trial's impressions like any other count" {
   (impressions, words) = each((1.2, "1 impression"), (1.7, "2 impressions"))
-  var outcome = outcome_with(1, [0.3])
-  outcome.worlds[0].median_trial = impressions
-  expect advice([outcome]).contains("a trial of {words}.\n")
+  var winner = outcome_with(1, [0.3])
+  winner.worlds[0].median_trial = impressions
+  verdict = Verdict { winner, close_calls: none }
+  expect slot_advice(SlotAdvice { left_out: [], verdict, higher_still: [] })
+    .contains("a trial of {words}.\n")
 }
 
-test "the advice on budgets can be no limit, and leaves out those that were clearly worse" {
-  outcomes = [
-    Outcome { ..outcome_with(1, [0.20, 0.30, 0.40]), budget: 1 },
-    Outcome { ..outcome_with(1, [0.32, 0.37, 0.51]), budget: 1000 },
-    Outcome { ..outcome_with(1, [0.31, 0.40, 0.51]), budget: none },
-  ]
+test "the advice on budgets names the winner, which can be no limit, and the close calls" {
+  winner = outcome_with(1, [0.3, 0.3])
   highest = "Of these budgets, satisfaction was highest with no limit.\n"
-  expect budget_advice(outcomes) == highest + "Budgets that weren't clearly worse: 1,000 turns.\n"
-  expect budget_advice([outcomes[0], outcomes[2]]) == highest
+  expect budget_advice(Verdict { winner, close_calls: [] }) == highest
+  expect budget_advice(Verdict { winner, close_calls: [Outcome { ..winner, budget: 1000 }] })
+    == highest + "Budgets that weren't clearly worse: 1,000 turns.\n"
 }
 
 // Every figure is different, so that one in the wrong column shows.
@@ -151,27 +146,6 @@ fn rows_in(words: Str) -> List<Text> {
 // The first cell of each row, below the headings.
 fn names_in(words: Str) -> List<Text> { rows_in(words)[1..].map(row => "{row.cut('|').0}") }
 
-// Two worlds with no misses, where the sweep's best isn't the number of slots that's compared.
-fn calm_study() -> Study {
-  sweep = [outcome_with(0, [0.2, 0.2]), outcome_with(1, [0.3, 0.3]), outcome_with(2, [0.4, 0.4])]
-  Study {
-    plan: Plan {
-      worlds: 2,
-      seed: 1,
-      shape: Shape { viewers: 400, catalog: 2, uploads: 0, days: 1 },
-      rules: Rules { list_size: 2, newcomer_days: 2 },
-      behavior: Behavior { position_bias: 1.0, drift: 0.0 },
-      slots: 1,
-    },
-    compared: [
-      Outcome { ..outcome_with(0, [0.1, 0.1]), policy: :popularity },
-      Outcome { ..outcome_with(0, [0.5, 0.5]), policy: :thompson },
-      sweep[1],
-    ],
-    sweep,
-  }
-}
-
 test "four sections compare the three rankers, and the last shows the sweep" {
   calm = calm_study()
   for words in [satisfaction(calm), concentration(calm), undiscovered(calm), luck(calm)] {
@@ -181,73 +155,6 @@ test "four sections compare the three rankers, and the last shows the sweep" {
   expect names_in(exploration(calm))
     == ["0 reserved slots", "1 reserved slot", "2 reserved slots", "Thompson sampling"]
   expect exploration(calm).contains("satisfaction was highest with 2 reserved slots.\n")
-}
-
-// Scores in quarters, whose sums are exact, so that ties are common.
-type Quarters = Int where 0 <= it <= 4
-
-test "the advice names the best slot count, and just those rankers that did better still" (
-  scores: [[Quarters; 2]; 5],
-) {
-  var drawn = calm_study()
-  outcomes = List.filled_by(5, at => outcome_with(at, scores[at].map(score => F64(score) / 4.0)))
-  drawn.sweep = copy outcomes[..3]
-  drawn.compared = [
-    Outcome { ..outcomes[3], policy: :popularity },
-    Outcome { ..outcomes[4], policy: :thompson },
-    outcomes[1],
-  ]
-
-  totals = scores.map(pair => pair[0] + pair[1])
-  highest = max(totals[0], max(totals[1], totals[2]))
-  slots = totals.find(highest) else panic("the highest is one of them")
-  words = text(drawn).split_text("\n\n").last() else panic("a report has paragraphs")
-  expect words.contains("highest with {slots} reserved")
-  expect words.contains("Popularity") == (totals[3] > highest)
-  expect words.contains("Thompson") == (totals[4] > highest)
-}
-
-// Each step is 0.3 billionths of a point out of 100, so three of them are a tie and four aren't.
-type Steps = Int where 0 <= it <= 10
-
-// Both worlds go up alike, so Student's t alone would call any gap clear.
-fn raised_by(steps: Steps) -> List<F64> {
-  [0.2, 0.3].map(score => score + F64(steps) * 0.3e-9 / 100.0)
-}
-
-test "the advice tells rows apart just where they're more than a billionth apart" (
-  rows: [Steps; 4],
-  popularity: Steps,
-  thompson: Steps,
-) {
-  var drawn = calm_study()
-  drawn.sweep = List.filled_by(4, at => outcome_with(at, raised_by(rows[at])))
-  drawn.budgets = List.filled_by(4, at => Outcome { ..drawn.sweep[at], budget: at + 2 })
-  drawn.compared = [
-    Outcome { ..outcome_with(0, raised_by(popularity)), policy: :popularity },
-    Outcome { ..outcome_with(0, raised_by(thompson)), policy: :thompson },
-    drawn.sweep[1],
-  ]
-
-  highest = max(max(rows[0], rows[1]), max(rows[2], rows[3]))
-  winner = [0, 1, 2, 3].filter(at => rows[at] >= highest - 3)[0]
-  close = [0, 1, 2, 3].filter(at => at != winner and rows[at] >= rows[winner] - 3)
-
-  on_slots = last_paragraph(exploration(drawn))
-  expect on_slots.contains("highest with {winner} reserved")
-  expect not_clearly_worse(on_slots) == close.map(at => "{at}")
-  expect on_slots.contains("Popularity") == (popularity > highest + 3)
-  expect on_slots.contains("Thompson") == (thompson > highest + 3)
-
-  on_budgets = last_paragraph(budgets(drawn))
-  expect on_budgets.contains("highest with {winner + 2} turns")
-  expect not_clearly_worse(on_budgets) == close.map(at => "{at + 2} turns")
-}
-
-// The rows that some advice names as not clearly worse.
-fn not_clearly_worse(words: Str) -> List<Text> {
-  named = words.split_text("weren't clearly worse: ").get(1) else return []
-  named.split_text(".\n")[0].split_text(", ").map(label => "{label}")
 }
 
 test "where no ranker can make a difference, the advice finds none" (seed: Int, counts: [Few; 4]) {
@@ -340,10 +247,6 @@ fn unpinned_lists(plan: Plan, slots: Size, budget: Size?) -> (Int, Int) {
   }
 
   (without, total)
-}
-
-fn last_paragraph(words: Str) -> Text {
-  words.split_text("\n\n").last() else panic("a section has paragraphs")
 }
 
 type Few = Int where 1 <= it <= 4

@@ -3,7 +3,6 @@ import parallel
 import ./measures { Measures }
 import ./rankers { Policy, Rules }
 import ./simulation { Behavior }
-import ./stats
 import ./worlds { Shape }
 
 pub data Plan {
@@ -30,21 +29,8 @@ pub fn Outcome.figures(self, figure: fn(Measures) -> F64?) -> List<F64> {
   @worlds.filter_map(figure)
 }
 
-// An outcome that didn't have room went without some of the pin, so it can't be compared with
-// others.
+// True if no list in any world went without the pin.
 pub fn Outcome.had_room_for_pin(self) -> Bool { @worlds.all(world => world.lists_without_pin == 0) }
-
-// A billionth of a point out of 100. Rounding alone can put equal means a little apart.
-const tie_margin = 1e-9 / 100.0
-
-// True if an outcome's mean satisfaction is above another's, and doesn't tie with it.
-pub fn Outcome.beats(self, other: Outcome) -> Bool {
-  @mean_satisfaction() - other.mean_satisfaction() > tie_margin
-}
-
-fn Outcome.mean_satisfaction(self) -> F64 {
-  stats.mean(@figures(world => world.satisfaction)) else panic("an outcome has ranked days")
-}
 
 pub data Study {
   plan: Plan,
@@ -53,8 +39,7 @@ pub data Study {
   budgets: List<Outcome> = [],  // from the smallest to no limit, if the plan has a budget
 }
 
-// True if an outcome has each of the plan's worlds, played by the plan's rules and the outcome's
-// policy.
+// True if an outcome has each of the plan's worlds, played by the plan's rules and its own policy.
 spec fn is_fair(outcome: Outcome, plan: Plan) -> Bool {
   outcome.budget == plan.rules.budget
     and outcome.worlds.size == plan.worlds
@@ -122,11 +107,6 @@ fn budgets_to_try(chosen: Size?) -> List<Size?> {
   for budget in [n / 10, n / 3, n, 3 * n, 10 * n] { budgets.push_unique(budget) }
   budgets.push(none)
   budgets
-}
-
-// Returns the first outcome whose satisfaction ties with the highest, if there are any outcomes.
-pub fn best(outcomes: [Outcome]) -> Outcome? {
-  outcomes.filter(outcome => not outcomes.any(other => other.beats(outcome))).first()
 }
 
 fn run_ranker(plan: Plan, policy: Policy) -> Outcome {

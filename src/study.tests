@@ -29,13 +29,3 @@ test "every ranker meets the same worlds, which differ from each other" {
     }
   }
 }
-
-test "the best outcome has the highest mean, and a tie goes to fewer slots" {
-  var sweep = run(small).sweep
-  for slots, satisfaction in [0.1, 0.3, 0.3, 0.2] {
-    for edit world in sweep[slots].worlds { world.satisfaction = satisfaction }
-  }
-
-  expect best(sweep)?.policy == :reserved(1)
-  expect best([]) is none
-}

@@ -185,17 +185,12 @@ fn exploration(study: Study) -> Text {
     Trial is the median upload's impressions in its first {counted(study.plan.rules.newcomer_days, "day")}.
     The slots that aren't reserved go to the best click rates.
     """
-  var rows: Rows = [["Ranker", "Trial", "Satisfaction", "Final quarter", "Never discovered"]]
-  for outcome in study.sweep + study.compared.filter(outcome => outcome.policy is :thompson) {
-    rows.push([
-      name(outcome.policy),
-      cell(outcome, :count, world => world.median_trial),
-      cell(outcome, :score, world => world.satisfaction),
-      cell(outcome, :score, world => world.final_satisfaction),
-      cell(outcome, :percent, world => world.missed_share()),
-    ])
-  }
-
+  rows = rows_for_advice(
+    "Ranker",
+    study.sweep + study.compared.filter(outcome => outcome.policy is :thompson),
+    outcome => name(outcome.policy),
+    Column.all.filter(column => column != :filled),
+  )
   compared = section("HOW MUCH EXPLORATION DO NEW VIDEOS NEED?", notes, rows)
   "{compared}\n{slot_advice(advice.on_slots(study))}"
 }
@@ -224,20 +219,8 @@ fn slot_advice(advised: SlotAdvice) -> Text {
 fn budgets(study: Study) -> Text {
   slots = name(:reserved(study.plan.slots))
   notes = "Each row has {slots}. Filled is the share that went to turns."
-  var rows: Rows = [
-    ["Budget", "Trial", "Filled", "Satisfaction", "Final quarter", "Never discovered"],
-  ]
-  for outcome in study.budgets {
-    rows.push([
-      budget_name(outcome.budget),
-      cell(outcome, :count, world => world.median_trial),
-      cell(outcome, :percent, world => world.filled),
-      cell(outcome, :score, world => world.satisfaction),
-      cell(outcome, :score, world => world.final_satisfaction),
-      cell(outcome, :percent, world => world.missed_share()),
-    ])
-  }
-
+  rows =
+    rows_for_advice("Budget", study.budgets, outcome => budget_name(outcome.budget), Column.all)
   compared = section("HOW LARGE A BUDGET DO NEW VIDEOS NEED?", notes, rows)
   "{compared}\n{budget_advice(advice.on_budgets(study))}"
 }
@@ -247,6 +230,41 @@ fn budget_advice(advised: Verdict?) -> Text {
     advised else return "Some lists had no room for the pin, so these budgets can't be compared.\n"
   "Of these budgets, satisfaction was highest with {budget_in_sentence(verdict.winner)}.\n"
     + close_calls("Budgets", verdict, budget_in_sentence)
+}
+
+// The columns of the tables that advice follows, in order.
+table Column       | heading: Str       | unit: Unit {
+  trial            | "Trial"            | :count
+  filled           | "Filled"           | :percent
+  satisfaction     | "Satisfaction"     | :score
+  final_quarter    | "Final quarter"    | :score
+  never_discovered | "Never discovered" | :percent
+}
+
+fn Column.figure(self, world: Measures) -> F64? {
+  match self {
+    :trial => world.median_trial
+    :filled => world.filled
+    :satisfaction => world.satisfaction
+    :final_quarter => world.final_satisfaction
+    :never_discovered => world.missed_share()
+  }
+}
+
+// Returns a row for each outcome, which has its label under `heading`, and then its figures.
+fn rows_for_advice(
+  heading: Str,
+  outcomes: [Outcome],
+  label: fn(Outcome) -> Text,
+  shown: [Column],
+) -> Rows {
+  var rows: Rows = [[heading] + shown.map(column => Text(column.heading))]
+  for outcome in outcomes {
+    cells = shown.map(column => cell(outcome, column.unit, world => column.figure(world)))
+    rows.push([label(outcome)] + cells)
+  }
+
+  rows
 }
 
 fn close_calls(kind: Str, verdict: Verdict, label: fn(Outcome) -> Text) -> Text {

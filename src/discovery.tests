@@ -1,4 +1,4 @@
-import ./fixtures { run_with }
+import ./fixtures { clicks_in, run_with }
 import ./rankers { Rules }
 import ./simulation { Behavior }
 
@@ -65,7 +65,7 @@ test "a video is discovered at exactly one click for every four viewers, and not
 
     rules = Rules { list_size: 1, newcomer_days: 1 }
     run = simulation.run(world, :popularity, rules, Behavior { position_bias: 1.0, drift: 0.0 })
-    clicks = run.history.clicks()
+    clicks = clicks_in(run.history)
     counts.add(clicks)
     expect clicks_to_be_discovered(world.shape) == enough
     expect of(run).missed.size == Int(clicks < enough)

@@ -1,4 +1,5 @@
 // Runs, studies and helpers that several modules' tests share.
+import ./history { History }
 import ./measures { Measures }
 import ./rankers { Policy, Rules }
 import ./simulation { Behavior, Run }
@@ -12,6 +13,8 @@ pub fn run_with(policy: Policy, days: Size, videos: [(F64, Size)]) -> Run {
   rules = Rules { list_size: 2, newcomer_days: 2 }
   simulation.run(world, policy, rules, Behavior { position_bias: 1.0, drift: 0.0 })
 }
+
+pub fn clicks_in(history: History) -> Int { history.videos.sum(tally => Int(tally.clicks)) }
 
 // An outcome with this satisfaction in each world, and a trial of 100 impressions for each slot.
 pub fn outcome_with(slots: Size, satisfaction: [F64]) -> Outcome {

@@ -24,8 +24,6 @@ pub type History {
 
 pub fn History.new(attention: [F64]) -> History { History { attention } }
 
-pub fn History.clicks(self) -> Int { @videos.sum(tally => Int(tally.clicks)) }
-
 pub fn History.start_next_day(edit self) {
   claim identical(self, History { ..old self, today: old @today + 1 })
 

@@ -1,5 +1,6 @@
 // Does early luck outweigh quality? The launch's lists are random, so its leaders owe their place
 // to both. This compares the videos that only had luck with those that only had quality.
+import ./final_quarter
 import ./history { VideoId }
 import ./lists
 import ./simulation { Run }
@@ -23,12 +24,10 @@ pub fn of(run: Run) -> Contest? {
   Contest {
     lucky_clicks: final_clicks(run, lucky),
     unlucky_clicks: final_clicks(run, best.filter(video => not leaders.has(video))),
-    all_clicks: run.history.clicks() - run.before_final_quarter.clicks(),
+    all_clicks: final_quarter.all_clicks(run),
   }
 }
 
 fn final_clicks(run: Run, videos: [VideoId]) -> Int {
-  videos.sum(
-    video => run.history.videos[video].clicks - run.before_final_quarter.videos[video].clicks
-  )
+  videos.sum(video => final_quarter.counts(run, video).clicks)
 }

@@ -1,4 +1,4 @@
-import ./fixtures { run_with }
+import ./fixtures { clicks_in, run_with }
 import ./model
 import ./rankers { Rules }
 import ./simulation { Behavior }
@@ -27,8 +27,8 @@ test "there's no contest if the leaders deserve their place" {
 
 test "only late clicks count" {
   videos = crowded_launch(0.8)
-  late = run_with(:popularity, 8, videos).history.clicks()
-    - run_with(:popularity, 6, videos).history.clicks()
+  late = clicks_in(run_with(:popularity, 8, videos).history)
+    - clicks_in(run_with(:popularity, 6, videos).history)
   expect of(run_with(:popularity, 8, videos))
     == Contest { lucky_clicks: late, unlucky_clicks: 0, all_clicks: late }
 }

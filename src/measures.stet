@@ -1,10 +1,9 @@
 // What the report wants to know about one run. Unlike a ranker, this may look at hidden appeal.
 import ./discovery { Discovery }
-import ./history { Tally }
+import ./final_quarter
 import ./luck { Contest }
 import ./simulation { Run }
 import ./stats
-import ./worlds { Shape }
 
 // A figure is none if the run doesn't define it, such as a share of no clicks.
 pub data Measures {
@@ -27,10 +26,9 @@ pub data Measures {
 pub fn of(run: Run) -> Measures {
   tallies = run.history.videos
   clicks = tallies.map(tally => tally.clicks)
-  final_clicks = run.history.clicks() - run.before_final_quarter.clicks()
   Measures {
     satisfaction: stats.mean(run.satisfaction[1..]),
-    final_satisfaction: stats.mean(run.satisfaction[run.world.shape.final_quarter()..]),
+    final_satisfaction: stats.mean(final_quarter.satisfaction(run)),
     taste_shift: stats.mean(
       List.filled_by(
         run.tastes.size,
@@ -42,8 +40,8 @@ pub fn of(run: Run) -> Measures {
     never_shown: stats.share(tallies.count(tally => tally.impressions == 0), tallies.size),
     median_trial: stats.median(run.trials.map(count => F64(count))),
     filled: filled_share(run),
-    pinned_lists: pinned_share(run, tally => tally.impressions, final_lists(run.world.shape)),
-    pinned_clicks: pinned_share(run, tally => tally.clicks, final_clicks),
+    pinned_lists: pinned_share(run, counts => counts.impressions, final_quarter.all_lists(run)),
+    pinned_clicks: pinned_share(run, counts => counts.clicks, final_quarter.all_clicks(run)),
     lists_due_pin: run.lists_due_pin,
     lists_without_pin: run.lists_without_pin,
     discovery: discovery.of(run),
@@ -57,21 +55,10 @@ fn filled_share(run: Run) -> F64? {
   stats.share(run.turns.sum(turns => Int(turns)), slots * shape.viewers * shape.days)
 }
 
-// No list repeats a video, so each of a video's impressions is in a different one of these.
-fn final_lists(shape: Shape) -> Int { shape.viewers * (shape.days + 1 - shape.final_quarter()) }
-
-// Returns what the pinned video added to a count in the final quarter, as a share of `whole`.
-fn pinned_share(run: Run, count: fn(Tally) -> Int, whole: Int) -> F64? {
+// Returns one of the pinned video's counts in the final quarter, as a share of `whole`.
+fn pinned_share(run: Run, count: fn(final_quarter.Counts) -> Int, whole: Int) -> F64? {
   pin = try run.rules.pin
-
-  // It may have been uploaded within that quarter.
-  earlier = if run.before_final_quarter.videos.get(pin.video) is some(tally) {
-    count(tally)
-  } else {
-    0
-  }
-
-  stats.share(count(run.history.videos[pin.video]) - earlier, whole)
+  stats.share(count(final_quarter.counts(run, pin.video)), whole)
 }
 
 pub fn Measures.missed_share(self) -> F64? { stats.share(@discovery.missed.size, @discovery.good) }

@@ -1,4 +1,4 @@
-import ./fixtures { run_with }
+import ./fixtures { clicks_in, run_with }
 import ./model
 import ./rankers { Pin, Policy, Rules }
 import ./simulation { Behavior }
@@ -133,5 +133,5 @@ test "so are a pinned video's shares" (seed: Int, counts: [Few; 5], place: Size)
   clicks = after.videos[video].clicks - (before.videos.get(video)?.clicks else 0)
   measured = of(simulation.run(world, :thompson, pinned, steady))
   expect is_near(measured.pinned_lists, ratio(F64(impressions), 5 * audience * ((days + 3) / 4)))
-  expect is_near(measured.pinned_clicks, ratio(F64(clicks), after.clicks() - before.clicks()))
+  expect is_near(measured.pinned_clicks, ratio(F64(clicks), clicks_in(after) - clicks_in(before)))
 }

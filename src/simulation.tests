@@ -1,4 +1,5 @@
 import ./belief { Belief }
+import ./fixtures { clicks_in }
 import ./model
 import ./rankers { Pin }
 import ./worlds { Shape }
@@ -69,7 +70,7 @@ test "a click moves the taste of the viewer who made it, and an impression moves
   world.tastes[fan].watch(5, 0.5)
 
   played = run(world, each_policy(), usual_rules, usual)
-  clicks = played.history.clicks()
+  clicks = clicks_in(played.history)
   expect 0 < clicks < 21
   var expected = copy world.tastes
   for _ in 0..clicks { expected[fan].watch(5, usual.drift) }

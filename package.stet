@@ -9,8 +9,9 @@ limits src/main.stet
   only src/worlds, src/simulation, src/measures may use src/viewers.stet
   // A line only limits direct calls, so the modules that lead to those two need lines as well.
   only src/study may use src/simulation.stet
-  only src/measures, src/luck may use src/final_quarter.stet
+  only src/measures, src/luck, src/pins may use src/final_quarter.stet
   only src/measures, src/report may use src/luck.stet, src/discovery.stet
+  only src/measures may use src/pins.stet
   only src/study, src/report may use src/measures.stet
   only src/main, src/advice, src/report may use src/study.stet
   only src/report may use src/advice.stet

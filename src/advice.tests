@@ -1,4 +1,5 @@
 import ./fixtures { calm_study, outcome_with }
+import ./pins { PinResult }
 import ./rankers { Policy }
 
 fn policies(outcomes: [Outcome]) -> List<Policy> { outcomes.map(outcome => outcome.policy) }
@@ -81,7 +82,13 @@ test "the advice tells outcomes apart just where they're more than a billionth a
 
 test "an outcome that went without the pin in any world has no part in the advice" {
   var crowded = outcome_with(1, [0.9, 0.9])
-  crowded.worlds[each(0, 1)].lists_without_pin = 1
+  crowded.worlds[each(0, 1)].pin = PinResult {
+    list_share: none,
+    click_share: none,
+    lists_due: 400,
+    lists_without: 1,
+  }
+
   winner = outcome_with(0, [0.2, 0.2])
   compared = study_with([winner, crowded], popularity: [0.1, 0.1], thompson: [0.5, 0.5])
   advised = on_slots(compared)

@@ -54,3 +54,16 @@ pub fn calm_study() -> Study {
 pub fn last_paragraph(words: Str) -> Text {
   words.split_text("\n\n").last() else panic("a text has a paragraph")
 }
+
+// True if both are none, or they only differ by rounding.
+pub fn is_near(found: F64?, expected: F64?) -> Bool {
+  match (found, expected) {
+    (some(a), some(b)) => (a - b).abs() < 1e-9
+    (none, none) => true
+    else => false
+  }
+}
+
+pub fn ratio(part: F64, whole: Int) -> F64? {
+  if whole == 0 { none } else { part / F64(whole) }
+}

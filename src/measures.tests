@@ -1,6 +1,5 @@
-import ./fixtures { clicks_in, run_with }
-import ./model
-import ./rankers { Pin, Policy, Rules }
+import ./fixtures { is_near, ratio, run_with }
+import ./rankers { Policy, Rules }
 import ./simulation { Behavior }
 import ./viewers { Fraction, topic_count }
 import ./worlds { Shape }
@@ -39,17 +38,6 @@ test "filled is the share of the reserved slots that went to turns" {
   expect of(run_with(each(Policy.reserved(0), Policy.thompson), 4, videos)).filled is none
 }
 
-test "a pinned video's shares are of the whole final quarter, even if it's uploaded then" {
-  // Nobody clicks on anything, so popularity only shows the upload while it's pinned.
-  var world = worlds.invent(Shape { viewers: 5, catalog: 2, uploads: 1, days: 16 }, 1, 1)
-  for edit video in world.videos { video.appeal = 0.0 }
-  (upload_day, last_day, share) =
-    each((1, 12, 0.0), (1, 13, 0.25), (1, 99, 1.0), (14, 15, 0.5), (16, 16, 0.25), (16, 15, 0.0))
-  pin = Pin { video: 1 + upload_day, last_day: Size(last_day) }
-  measured = of(simulation.run(world, :popularity, Rules { ..rules, pin }, steady))
-  expect measured.pinned_lists == share and measured.pinned_clicks is none
-}
-
 test "taste shift is the mean, over the viewers, of the interest that has moved" {
   // The first viewer's clicks move all of their interest to the video's topic, which had a quarter
   // of it. The second has no interest in that topic, and so never clicks.
@@ -61,19 +49,6 @@ test "taste shift is the mean, over the viewers, of the interest that has moved"
   world.tastes[1].watch(3, 1.0)
   run = simulation.run(world, :popularity, rules, Behavior { ..steady, drift: 1.0 })
   expect of(run).taste_shift == (0.75 + 0.0) / 2.0
-}
-
-// True if both are none, or they only differ by rounding.
-fn is_near(found: F64?, expected: F64?) -> Bool {
-  match (found, expected) {
-    (some(a), some(b)) => (a - b).abs() < 1e-9
-    (none, none) => true
-    else => false
-  }
-}
-
-fn ratio(part: F64, whole: Int) -> F64? {
-  if whole == 0 { none } else { part / F64(whole) }
 }
 
 // Works out a viewer's share of interest in a topic from their liking for it.
@@ -118,20 +93,4 @@ test "each measure is what the report says it is" (seed: Int, counts: [Few; 6], 
     expect 2 * trials.count(trial => trial < median) <= trials.size
     expect 2 * trials.count(trial => trial > median) <= trials.size
   }
-}
-
-test "so are a pinned video's shares" (seed: Int, counts: [Few; 5], place: Size) {
-  [audience, catalog, uploads, days, last_day] = counts
-  shape = Shape { viewers: 5 * audience, catalog: catalog + 1, uploads: uploads - 1, days }
-  world = worlds.invent(shape, seed, 1)
-  video = place % world.videos.size
-  pinned = Rules { ..rules, pin: Pin { video, last_day } }
-  played = model.days(world, :thompson, pinned, steady).map(day => day.history)
-  (before, after) = (played[days * 3 / 4], played[days])
-
-  impressions = after.videos[video].impressions - (before.videos.get(video)?.impressions else 0)
-  clicks = after.videos[video].clicks - (before.videos.get(video)?.clicks else 0)
-  measured = of(simulation.run(world, :thompson, pinned, steady))
-  expect is_near(measured.pinned_lists, ratio(F64(impressions), 5 * audience * ((days + 3) / 4)))
-  expect is_near(measured.pinned_clicks, ratio(F64(clicks), clicks_in(after) - clicks_in(before)))
 }

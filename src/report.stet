@@ -161,8 +161,8 @@ fn pinned(study: Study, pin: Pin) -> Text {
   for outcome in study.compared {
     rows.push([
       name(outcome.policy),
-      cell(outcome, :percent, world => world.pinned_lists),
-      cell(outcome, :percent, world => world.pinned_clicks),
+      cell(outcome, :percent, world => world.pin?.list_share),
+      cell(outcome, :percent, world => world.pin?.click_share),
     ])
   }
 
@@ -175,8 +175,9 @@ fn pinned(study: Study, pin: Pin) -> Text {
 }
 
 fn no_room(outcome: Outcome) -> Text {
-  without = outcome.worlds.sum(world => Int(world.lists_without_pin)).with_commas()
-  due = outcome.worlds.sum(world => Int(world.lists_due_pin))
+  results = outcome.worlds.filter_map(world => world.pin)
+  without = results.sum(pin => Int(pin.lists_without)).with_commas()
+  due = results.sum(pin => Int(pin.lists_due))
   "With {name(outcome.policy)}, the pin had no room in {without} of {counted(due, "list")}.\n"
 }
 

@@ -64,13 +64,12 @@ test "each figure appears under its own heading" {
     never_shown: 0.16,
     median_trial: 17.0,
     filled: 0.21,
-    pinned_lists: none,
-    pinned_clicks: none,
     discovery: Discovery {
       good: 5,
       missed: [Miss { video: 3, appeal: 0.6, tally }, Miss { video: 7, appeal: 0.7, tally }],
     },
     contest: Contest { lucky_clicks: 19, unlucky_clicks: 18, all_clicks: 100 },
+    pin: none,
   }
 
   plan = Plan {

@@ -30,7 +30,9 @@ pub fn Outcome.figures(self, figure: fn(Measures) -> F64?) -> List<F64> {
 }
 
 // True if no list in any world went without the pin.
-pub fn Outcome.had_room_for_pin(self) -> Bool { @worlds.all(world => world.lists_without_pin == 0) }
+pub fn Outcome.had_room_for_pin(self) -> Bool {
+  @worlds.all(world => world.pin is not some(pin) or pin.lists_without == 0)
+}
 
 pub data Study {
   plan: Plan,

@@ -1,15 +1,14 @@
 import ./fixtures { clicks_in, run_with }
+import ./little { FewOrNone }
 import ./rankers { Rules }
 import ./simulation { Behavior }
 
-type Few = Int where 0 <= it <= 6
-
 test "a video is good if too few better ones were online to fill a list" (
   seed: Int,
-  catalog: Few,
-  uploads: Few,
-  days: Few,
-  list_size: Few,
+  catalog: FewOrNone,
+  uploads: FewOrNone,
+  days: FewOrNone,
+  list_size: FewOrNone,
 ) {
   world = worlds.invent(Shape { viewers: 0, catalog, uploads, days }, seed, 1)
   good = good_videos(world, list_size)

@@ -1,8 +1,7 @@
 import ./fixtures { clicks_in, run_with }
+import ./little { Little }
 import ./model
-import ./rankers { Rules }
 import ./simulation { Behavior }
-import ./worlds { Shape }
 
 // With 400 viewers and 400 videos, each video gets just two impressions at the launch. The last
 // two are the best, and they lose any tie.
@@ -33,19 +32,11 @@ test "only late clicks count" {
     == Contest { lucky_clicks: late, unlucky_clicks: 0, all_clicks: late }
 }
 
-type Few = Int where 1 <= it <= 7
-
-test "a video is lucky or unlucky by how many were ahead of it at the launch" (
-  seed: Int,
-  counts: [Few; 5],
-) {
-  [audience, spare, uploads, days, list_size] = counts
-  catalog = list_size + spare
-  world = worlds.invent(Shape { viewers: 5 * audience, catalog, uploads, days }, seed, 1)
-  rules = Rules { list_size, newcomer_days: 2 }
+test "a video is lucky or unlucky by how many were ahead of it at the launch" (drawn: Little) {
+  (world, rules, days, list_size) = (drawn.world(), drawn.rules(), drawn.days, drawn.list_size)
   behavior = Behavior { position_bias: 0.5, drift: 0.01 }
   played = model.days(world, :thompson, rules, behavior).map(day => day.history.videos)
-  launched = List.filled_by(catalog, video => video)
+  launched = List.filled_by(world.shape.catalog, video => video)
 
   var expected = Contest { lucky_clicks: 0, unlucky_clicks: 0, all_clicks: 0 }
   var was_any_lucky = false

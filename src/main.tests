@@ -1,6 +1,7 @@
 // These tests run the real main on a simulated machine.
 import server/scenarios { CommandResult, run_command }
 import ./fixtures { last_paragraph }
+import ./little { Few, FewOrNone, Little }
 
 fn with_tool(scene: fn()) { scenarios.run(main, autostart: false, scene) }
 
@@ -399,32 +400,36 @@ test "each option reaches the plan" {
   }
 }
 
-type Few = Int where 1 <= it <= 5
+// Returns the options that ask for a little study.
+fn options_for(drawn: Little) -> Options {
+  plan = drawn.plan()
+  Options {
+    worlds: drawn.worlds,
+    seed: drawn.seed,
+    days: drawn.days,
+    viewers: drawn.viewers,
+    catalog: Positive(plan.shape.catalog),
+    uploads: drawn.uploads,
+    list_size: drawn.list_size,
+    slots: Count(plan.slots),
+    newcomer_days: drawn.newcomer_days,
+  }
+}
 
 test "odd little worlds get a whole report, with no broken figures" (
-  seed: Int,
-  counts: [Few; 8],
+  drawn: Little,
   budget: Count?,
   drop_weak: Bool,
   pin: (Size, Count)?,
   position_bias: Exponent,
   drift: Fraction,
 ) {
-  [worlds, days, viewers, spare, uploads, list_size, slots, newcomer_days] = counts
-  videos = list_size + spare - 1 + (uploads - 1) * days
+  sized = drawn.at_most(5)
   options = Options {
-    worlds,
-    seed,
-    days,
-    viewers,
-    catalog: list_size + spare - 1,
-    uploads: uploads - 1,
-    list_size,
-    slots: slots % (list_size + 1),
-    newcomer_days,
+    ..options_for(sized),
     budget,
     drop_weak,
-    pin: pin.map(((place, _)) => VideoNumber(1 + place % videos)),
+    pin: pin.map(((choice, _)) => VideoNumber(sized.video(choice) + 1)),
     pin_days: pin.map(((_, last_day)) => last_day),
     position_bias,
     drift,
@@ -436,16 +441,18 @@ test "odd little worlds get a whole report, with no broken figures" (
 }
 
 test "a pin's heading starts on the first day that it's online, or the pin is refused" (
-  counts: [Few; 4],
-  place: Size,
+  catalog: Few,
+  uploads: FewOrNone,
+  days: Few,
+  choice: Size,
+  last_day: Few,
 ) with scenarios {
-  [catalog, more_uploads, days, last_day] = counts
-  shape = Shape { viewers: 1, catalog, uploads: more_uploads - 1, days }
+  shape = Shape { viewers: 1, catalog, uploads, days }
   world = worlds.invent(shape, 1, 1)
-  video = place % world.videos.size
+  video = choice % world.videos.size
   upload_day = world.videos[video].uploaded_on
   first_day = List.filled_by(last_day, at => at + 1).first_where(day => day >= upload_day)
-  options = "--worlds 1 --viewers 1 --list-size 1 --catalog {catalog} --uploads {shape.uploads}"
+  options = "--worlds 1 --viewers 1 --list-size 1 --catalog {catalog} --uploads {uploads}"
     + " --days {days} --pin {video + 1}"
   with_tool(() => {
     expect run_command("{options} --pin-days 0").stdout.contains(" first through day 0\n")
@@ -510,20 +517,20 @@ fn arguments_in(printed: Str) -> List<Text> {
 // that decide how long a run takes, or have to fit within those, are replaced.
 test "the options can be read from a report, and give that report again" (
   drawn: Options,
-  counts: [Few; 7],
+  size: Little,
 ) {
-  [worlds, days, viewers, spare, uploads, list_size, slots] = counts
-  videos = list_size + spare - 1 + (uploads - 1) * days
+  sized = size.at_most(5)
+  small_run = options_for(sized)
   options = Options {
     ..drawn,
-    worlds,
-    days,
-    viewers,
-    catalog: list_size + spare - 1,
-    uploads: uploads - 1,
-    list_size,
-    slots: drawn.slots.map(_ => Count(slots % (list_size + 1))),
-    pin: drawn.pin.map(number => VideoNumber(1 + number % videos)),
+    worlds: small_run.worlds,
+    days: small_run.days,
+    viewers: small_run.viewers,
+    catalog: small_run.catalog,
+    uploads: small_run.uploads,
+    list_size: small_run.list_size,
+    slots: if drawn.slots is none { none } else { small_run.slots },
+    pin: drawn.pin.map(number => VideoNumber(sized.video(number) + 1)),
   }
 
   printed = report.text(study.run(options.plan()))

@@ -1,4 +1,5 @@
 import ./fixtures { is_near, ratio, run_with }
+import ./little { Little }
 import ./rankers { Policy, Rules }
 import ./simulation { Behavior }
 import ./viewers { Fraction, topic_count }
@@ -54,16 +55,12 @@ test "taste shift is the mean, over the viewers, of the interest that has moved"
 // Works out a viewer's share of interest in a topic from their liking for it.
 fn share_from(liking: F64) -> F64 { liking / (1.0 - liking) / F64(topic_count) }
 
-type Few = Int where 1 <= it <= 7
-
-test "each measure is what the report says it is" (seed: Int, counts: [Few; 6], drift: Fraction) {
-  [audience, spare, uploads, days, list_size, newcomer_days] = counts
-  shape = Shape { viewers: audience, catalog: list_size + 3 * spare, uploads: uploads - 1, days }
-  world = worlds.invent(shape, seed, 1)
-  behavior = Behavior { ..steady, drift }
-  run = simulation.run(world, :reserved(1), Rules { list_size, newcomer_days }, behavior)
+test "each measure is what the report says it is" (drawn: Little, drift: Fraction) {
+  world = drawn.world()
+  run = simulation.run(world, :reserved(1), drawn.rules(), Behavior { ..steady, drift })
   measured = of(run)
 
+  days = drawn.days
   final_days = run.satisfaction.last_items((days + 3) / 4)
   expect is_near(measured.satisfaction, ratio(run.satisfaction.last_items(days).sum(), days))
   expect is_near(measured.final_satisfaction, ratio(final_days.sum(), final_days.size))
@@ -76,13 +73,13 @@ test "each measure is what the report says it is" (seed: Int, counts: [Few; 6], 
     }
   }
 
-  expect is_near(measured.taste_shift, ratio(gained, audience))
+  expect is_near(measured.taste_shift, ratio(gained, drawn.viewers))
 
   tallies = run.history.videos
   clicks = tallies.map(tally => Int(tally.clicks)).sorted_by(count => -count)
   gaps = clicks.sum(a => clicks.sum(b => (a - b).abs()))
   unseen = tallies.count(tally => tally.looks == 0.0)
-  expect is_near(measured.top_share, ratio(F64(clicks[..list_size].sum()), clicks.sum()))
+  expect is_near(measured.top_share, ratio(F64(clicks[..drawn.list_size].sum()), clicks.sum()))
   expect is_near(measured.gini, ratio(F64(gaps), 2 * clicks.size * clicks.sum()))
   expect is_near(measured.never_shown, ratio(F64(unseen), world.videos.size))
 

@@ -1,4 +1,5 @@
 import ./fixtures { clicks_in, is_near, ratio, run_with }
+import ./little { FewOrNone, Little }
 import ./model
 import ./rankers { Pin, Rules }
 import ./simulation { Behavior }
@@ -21,24 +22,19 @@ test "a pinned video's shares are of the whole final quarter, even if it's uploa
   expect measured.list_share == share and measured.click_share is none
 }
 
-type Few = Int where 1 <= it <= 7
-
 test "a pinned video's shares are what the report says they are" (
-  seed: Int,
-  counts: [Few; 5],
-  place: Size,
+  drawn: Little,
+  choice: Size,
+  last_day: FewOrNone,
 ) {
-  [audience, catalog, uploads, days, last_day] = counts
-  shape = Shape { viewers: 5 * audience, catalog: catalog + 1, uploads: uploads - 1, days }
-  world = worlds.invent(shape, seed, 1)
-  video = place % world.videos.size
-  pinned = Rules { ..rules, pin: Pin { video, last_day } }
+  (world, days, video) = (drawn.world(), drawn.days, drawn.video(choice))
+  pinned = Rules { ..drawn.rules(), pin: Pin { video, last_day } }
   played = model.days(world, :thompson, pinned, steady).map(day => day.history)
   (before, after) = (played[days * 3 / 4], played[days])
 
   impressions = after.videos[video].impressions - (before.videos.get(video)?.impressions else 0)
   clicks = after.videos[video].clicks - (before.videos.get(video)?.clicks else 0)
   measured = of(simulation.run(world, :thompson, pinned, steady)) else panic("it has a pin")
-  expect is_near(measured.list_share, ratio(F64(impressions), 5 * audience * ((days + 3) / 4)))
+  expect is_near(measured.list_share, ratio(F64(impressions), drawn.viewers * ((days + 3) / 4)))
   expect is_near(measured.click_share, ratio(F64(clicks), clicks_in(after) - clicks_in(before)))
 }

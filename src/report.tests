@@ -1,5 +1,6 @@
 import ./discovery { Discovery }
 import ./fixtures { calm_study, last_paragraph, outcome_with }
+import ./little { Budget, FewOrNone, Little }
 import ./luck { Contest }
 import ./model
 import ./rankers { Rules }
@@ -156,17 +157,14 @@ test "four sections compare the three rankers, and the last shows the sweep" {
   expect exploration(calm).contains("satisfaction was highest with 2 reserved slots.\n")
 }
 
-test "where no ranker can make a difference, the advice finds none" (seed: Int, counts: [Few; 4]) {
-  // Every list has all the videos, each slot gets the same attention, and tastes are fixed.
-  [worlds, viewers, days, spare] = counts
-  plan = Plan {
-    worlds: worlds + 1,
-    seed,
-    shape: Shape { viewers, catalog: 3 + spare, uploads: 0, days },
-    rules: Rules { list_size: 3 + spare, newcomer_days: 3, budget: 30 },
-    behavior: Behavior { position_bias: 0.0, drift: 0.0 },
-    slots: 2,
-  }
+test "where no ranker can make a difference, the advice finds none" (drawn: Little) {
+  // Every list has all the videos, each slot gets the same attention, and tastes are fixed. It
+  // takes two worlds to name the close calls.
+  var plan =
+    Little { ..drawn.at_most(5), list_size: drawn.list_size, spare_videos: 0, uploads: 0 }.plan()
+  plan.worlds = max(plan.worlds, 2)
+  plan.behavior = Behavior { position_bias: 0.0, drift: 0.0 }
+  plan.rules.budget = 30
 
   whole = study.run(plan)
   others = List.filled_by(plan.rules.list_size, at => "{at + 1}").join(", ")
@@ -248,36 +246,30 @@ fn unpinned_lists(plan: Plan, slots: Size, budget: Size?) -> (Int, Int) {
   (without, total)
 }
 
-type Few = Int where 1 <= it <= 4
-type Budget = Int where 0 <= it <= 12
-
 test "the report owns up to every list that went without the pin, and to no other" (
-  seed: Int,
-  counts: [Few; 8],
-  place: Size,
-  pin_days: Few?,
+  drawn: Little,
+  choice: Size,
+  last_day: FewOrNone,
   budget: Budget?,
   drops_weak: Bool,
+  leaves_a_slot: Bool,
 ) {
-  [worlds, viewers, days, spare, uploads, list_size, spare_slots, newcomer_days] = counts
-  shape = Shape { viewers, catalog: list_size + spare - 1, uploads: uploads - 1, days }
-  pin = Pin { video: place % (shape.catalog + shape.uploads * days), last_day: pin_days else 0 }
+  sized = drawn.at_most(4)
+  pin = Pin { video: sized.video(choice), last_day }
   plan = Plan {
-    worlds,
-    seed,
-    shape,
-    rules: Rules { list_size, newcomer_days, budget, drops_weak, pin },
-    behavior: Behavior { position_bias: 1.0, drift: 0.01 },
-    slots: list_size - spare_slots / 3,
+    ..sized.plan(),
+    rules: Rules { ..sized.rules(), budget, drops_weak, pin },
+    // A pin can only be crowded out if every slot is reserved, so this is that or just short of it.
+    slots: if leaves_a_slot { sized.list_size - 1 } else { sized.list_size },
   }
 
   whole = study.run(plan)
   var fair = copy whole, notices = "", own_notice = ""
-  for slots in 0..=list_size {
+  for slots in 0..=sized.list_size {
     (without, total) = unpinned_lists(plan, slots, budget)
     if without == 0 { continue }
     notice = "With {slots.with_noun("reserved slot", "reserved slots")}, the pin had no room in"
-      + " {without} of {total.with_noun("list", "lists")}.\n"
+      + " {without.with_commas()} of {total.with_noun("list", "lists")}.\n"
     notices.add("{notice}That row is left out of this advice.\n")
     if slots == plan.slots { own_notice = notice }
     fair.sweep.retain(outcome => outcome.policy != :reserved(slots))
@@ -312,22 +304,12 @@ fn has_lucky_video(plan: Plan, number: Int) -> Bool {
     != videos.sorted_by(video => -world.videos[video].appeal)[..size].sorted()
 }
 
-test "the section on luck is about just those worlds that had a lucky video" (
-  seed: Int,
-  counts: [Few; 6],
-) {
-  [worlds, audience, days, spare, uploads, list_size] = counts
-  plan = Plan {
-    worlds,
-    seed,
-    shape: Shape { viewers: 5 * audience, catalog: list_size + spare - 1, uploads, days },
-    rules: Rules { list_size, newcomer_days: 2 },
-    behavior: Behavior { position_bias: 1.0, drift: 0.01 },
-    slots: 1,
-  }
-
+test "the section on luck is about just those worlds that had a lucky video" (drawn: Little) {
+  // It takes a larger audience to have many clicks at the launch.
+  plan = Little { ..drawn.at_most(4), viewers: drawn.viewers }.plan()
   whole = study.run(plan)
-  kept = List.filled_by(worlds, index => index).filter(index => has_lucky_video(plan, index + 1))
+  kept =
+    List.filled_by(plan.worlds, index => index).filter(index => has_lucky_video(plan, index + 1))
   var contested = copy whole
   for edit outcome in contested.compared {
     outcome.worlds = kept.map(index => outcome.worlds[index])
@@ -335,7 +317,7 @@ test "the section on luck is about just those worlds that had a lucky video" (
 
   words = luck(whole)
   expect words.contains("clicks.\nWorlds with no lucky videos are left out.\n\n")
-    == (kept.size < worlds)
+    == (kept.size < plan.worlds)
   expect rows_in(words) == rows_in(luck(contested))
   for row in rows_in(words)[1..] {
     expect row.ends_with(if kept.is_empty() { "|n/a|n/a|n/a" } else { " of {kept.size}" })

@@ -1,5 +1,6 @@
 import ./belief { Belief }
 import ./fixtures { clicks_in }
+import ./little { Budget, Few, FewOrNone, Little }
 import ./model
 import ./rankers { Pin }
 import ./worlds { Shape }
@@ -77,6 +78,12 @@ test "a click moves the taste of the viewer who made it, and an impression moves
   expect played.tastes == expected
 }
 
+// Popularity, Thompson sampling, and each number of reserved slots that a list has room for.
+fn every_policy(rules: Rules) -> List<Policy> {
+  [Policy.popularity, Policy.thompson]
+    + List.filled_by(rules.list_size + 1, slots => Policy.reserved(slots))
+}
+
 fn expect_same_as_model(world: World, policy: Policy, rules: Rules, behavior: Behavior) {
   played = run(world, policy, rules, behavior)
   days = model.days(world, policy, rules, behavior)
@@ -99,38 +106,31 @@ fn expect_same_as_model(world: World, policy: Policy, rules: Rules, behavior: Be
   expect played.trials == trials
 }
 
-type Few = Int where 1 <= it <= 7
-type Budget = Int where 0 <= it <= 12
 type Bias = F64 where 0.0 <= it <= 3.0
 
-test "little worlds play out as in the plain model" (
-  seed: Int,
-  counts: [Few; 7],
+test "little worlds play out as in the plain model, with and without a pin" (
+  drawn: Little,
   position_bias: Bias,
   drift: Fraction,
   budget: Budget?,
   drops_weak: Bool,
+  pinned: Size,
+  last_day: FewOrNone,
 ) {
-  [audience, spare, uploads, days, list_size, slots, newcomer_days] = counts
-  little = Shape { viewers: audience, catalog: list_size + spare - 1, uploads: uploads - 1, days }
-  for policy in [Policy.popularity, Policy.thompson, Policy.reserved(slots % (list_size + 1))] {
-    expect_same_as_model(
-      worlds.invent(little, seed, 1),
-      policy,
-      Rules { list_size, newcomer_days, budget, drops_weak },
-      Behavior { position_bias, drift },
-    )
+  sized = drawn.at_most(7)
+  world = sized.world()
+  behavior = Behavior { position_bias, drift }
+  pins: List<Pin?> = [none, Pin { video: sized.video(pinned), last_day }]
+  for pin in pins {
+    rules = Rules { ..sized.rules(), budget, drops_weak, pin }
+    for policy in every_policy(rules) { expect_same_as_model(world, policy, rules, behavior) }
   }
 }
 
 test "so does a longer run, with the default list and every number of reserved slots" {
   world = worlds.invent(Shape { viewers: 12, catalog: 30, uploads: 1, days: 40 }, 1, 1)
   rules = Rules { list_size: 10, newcomer_days: 14 }
-  for policy in [Policy.popularity, Policy.thompson] {
-    expect_same_as_model(world, policy, rules, usual)
-  }
-
-  for slots in 0..=10 { expect_same_as_model(world, :reserved(slots), rules, usual) }
+  for policy in every_policy(rules) { expect_same_as_model(world, policy, rules, usual) }
 }
 
 test "so does a run with enough looks for newcomers to be dropped, and to come back" {
@@ -140,6 +140,13 @@ test "so does a run with enough looks for newcomers to be dropped, and to come b
   for slots in 0..=4 { expect_same_as_model(world, :reserved(slots), rules, usual) }
   expect run(world, :reserved(2), rules, usual).history
     != run(world, :reserved(2), Rules { ..rules, drops_weak: false }, usual).history
+}
+
+test "so does a pinned run with enough looks for newcomers to be dropped" {
+  world = worlds.invent(Shape { viewers: 60, catalog: 10, uploads: 2, days: 12 }, 1, 1)
+  pin = Pin { video: each(0, 9, 10, 17, 33), last_day: 5 }
+  rules = Rules { list_size: 4, newcomer_days: 6, drops_weak: true, pin }
+  for slots in 0..=4 { expect_same_as_model(world, :reserved(slots), rules, usual) }
 }
 
 test "a newcomer that nobody clicks is dropped after a day, and not shown for all its days" {
@@ -178,32 +185,6 @@ test "neither option affects popularity, Thompson sampling or the launch" {
   unlimited = run(world, policy, usual_rules, usual)
   expect played.after_launch == unlimited.after_launch
   expect (played.history == unlimited.history) == (policy is not :reserved(_))
-}
-
-test "little worlds with a pin play out as in the plain model" (
-  seed: Int,
-  counts: [Few; 7],
-  place: Size,
-  budget: Budget?,
-  drops_weak: Bool,
-) {
-  [audience, spare, uploads, days, list_size, newcomer_days, pin_days] = counts
-  little = Shape { viewers: audience, catalog: list_size + spare - 1, uploads: uploads - 1, days }
-  world = worlds.invent(little, seed, 1)
-  pin = Pin { video: place % world.videos.size, last_day: pin_days - 1 }
-  rules = Rules { list_size, newcomer_days, budget, drops_weak, pin }
-  for policy in [Policy.popularity, Policy.thompson] {
-    expect_same_as_model(world, policy, rules, usual)
-  }
-
-  for slots in 0..=list_size { expect_same_as_model(world, :reserved(slots), rules, usual) }
-}
-
-test "so does a pinned run with enough looks for newcomers to be dropped" {
-  world = worlds.invent(Shape { viewers: 60, catalog: 10, uploads: 2, days: 12 }, 1, 1)
-  pin = Pin { video: each(0, 9, 10, 17, 33), last_day: 5 }
-  rules = Rules { list_size: 4, newcomer_days: 6, drops_weak: true, pin }
-  for slots in 0..=4 { expect_same_as_model(world, :reserved(slots), rules, usual) }
 }
 
 test "a pinned upload leads every list from its own day through the pin's last" {

@@ -45,7 +45,7 @@ test "popularity misses a good upload, but a dud or a late one isn't counted" {
     == [(2, 0.8, 0)]
 }
 
-test "exploration finds it" {
+test "Thompson sampling and a reserved slot both discover a good upload" {
   policy = each(rankers.Policy.thompson, rankers.Policy.reserved(1))
   expect not of(run_with(policy, 8, videos)).missed.any(miss => miss.video == 2)
 }

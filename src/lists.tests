@@ -15,7 +15,10 @@ expect end_with([1, 2, 3], [3, 2, 1]) == [3, 2, 1]
 
 type Small = Int where 0 <= it <= 6
 
-test "the top matches a stable sort" (scores: List<Small>, size: Small) {
+test "the top videos are the first ones in a stable sort by score" (
+  scores: List<Small>,
+  size: Small,
+) {
   videos = List.filled_by(scores.size, video => video).sorted_by(video => -scores[video])
   expect top(scores.map(score => F64(score)), size).map(video => Int(video))
     == videos.first_items(size)

@@ -15,7 +15,7 @@ test "under popularity, two lucky videos keep every click" {
   expect contest.unlucky_clicks == 0
 }
 
-test "under Thompson sampling, the best videos overtake them" {
+test "under Thompson sampling, the best videos overtake the lucky ones" {
   contest = of(run_with(:thompson, 60, crowded_launch(0.05))) else panic("two were lucky")
   expect not contest.luck_won() and contest.unlucky_clicks > 10 * contest.lucky_clicks
 }
@@ -24,7 +24,7 @@ test "there's no contest if the leaders deserve their place" {
   expect of(run_with(:popularity, 8, [(0.0, 0), (0.5, 0), (0.5, 0)])) is none
 }
 
-test "only late clicks count" {
+test "a contest only counts the final quarter's clicks" {
   videos = crowded_launch(0.8)
   late = clicks_in(run_with(:popularity, 8, videos).history)
     - clicks_in(run_with(:popularity, 6, videos).history)

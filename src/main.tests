@@ -24,7 +24,7 @@ test "a fifth of the list is reserved, unless --slots is given" with scenarios {
   })
 }
 
-test "a fifth that isn't whole is rounded up" {
+test "the default number of reserved slots is a fifth of the list, rounded up" {
   (list_size, slots) = each((1, 1), (5, 1), (6, 2), (10, 2), (11, 3))
   expect Options { list_size: Positive(list_size), slots: none }.plan().slots == slots
 }
@@ -83,8 +83,7 @@ test "the heading gives the position bias and the drift, in the fewest digits" w
   })
 }
 
-test "the heading then has a line for a budget, and one for dropping weak newcomers"
-    with scenarios {
+test "the heading has a line for a budget, and one for dropping weak newcomers" with scenarios {
   (options, lines) = each(
     ("--budget 1", "A video's budget is 1 turn in the reserved slots"),
     (

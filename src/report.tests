@@ -146,7 +146,7 @@ fn rows_in(words: Str) -> List<Text> {
 // The first cell of each row, below the headings.
 fn names_in(words: Str) -> List<Text> { rows_in(words)[1..].map(row => "{row.cut('|').0}") }
 
-test "four sections compare the three rankers, and the last shows the sweep" {
+test "four sections compare the three rankers, and the one on exploration shows the sweep" {
   calm = calm_study()
   for words in [satisfaction(calm), concentration(calm), undiscovered(calm), luck(calm)] {
     expect names_in(words) == ["Popularity", "Thompson sampling", "1 reserved slot"]

@@ -127,13 +127,13 @@ test "little worlds play out as in the plain model, with and without a pin" (
   }
 }
 
-test "so does a longer run, with the default list and every number of reserved slots" {
+test "a longer run with the default list plays out as in the plain model, under every ranker" {
   world = worlds.invent(Shape { viewers: 12, catalog: 30, uploads: 1, days: 40 }, 1, 1)
   rules = Rules { list_size: 10, newcomer_days: 14 }
   for policy in every_policy(rules) { expect_same_as_model(world, policy, rules, usual) }
 }
 
-test "so does a run with enough looks for newcomers to be dropped, and to come back" {
+test "a run where weak newcomers are dropped, and come back, plays out as in the plain model" {
   world = worlds.invent(Shape { viewers: 60, catalog: 10, uploads: 2, days: 12 }, each(1..4), 1)
   budget: Size? = each(none, 45)
   rules = Rules { list_size: 4, newcomer_days: 6, budget, drops_weak: true }
@@ -142,7 +142,7 @@ test "so does a run with enough looks for newcomers to be dropped, and to come b
     != run(world, :reserved(2), Rules { ..rules, drops_weak: false }, usual).history
 }
 
-test "so does a pinned run with enough looks for newcomers to be dropped" {
+test "a pinned run where weak newcomers are dropped plays out as in the plain model" {
   world = worlds.invent(Shape { viewers: 60, catalog: 10, uploads: 2, days: 12 }, 1, 1)
   pin = Pin { video: each(0, 9, 10, 17, 33), last_day: 5 }
   rules = Rules { list_size: 4, newcomer_days: 6, drops_weak: true, pin }
@@ -177,7 +177,7 @@ test "a budget that's never reached changes nothing" (seed: Int, drops_weak: Boo
     == unlimited.history
 }
 
-test "neither option affects popularity, Thompson sampling or the launch" {
+test "a budget and --drop-weak don't affect popularity, Thompson sampling or the launch" {
   world = worlds.invent(shape, 1, 1)
   strict = Rules { ..usual_rules, budget: 0, drops_weak: true }
   policy = each_policy()

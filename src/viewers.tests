@@ -15,7 +15,7 @@ test "watching a topic raises the liking for it, at the others' expense" {
   expect after.shift_from(before) == 0.4375
 }
 
-test "the shares always add up to 1" (seed: Int, watched: List<Topic>, drift: Fraction) {
+test "a taste's shares always add up to 1" (seed: Int, watched: List<Topic>, drift: Fraction) {
   var rng = random.new(seed), taste = Taste.invent(edit rng)
   for topic in watched { taste.watch(topic, drift) }
   expect (taste.shares.sum() - 1.0).abs() < 1e-9

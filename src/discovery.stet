@@ -5,6 +5,7 @@ import ./worlds { Shape, World }
 
 pub data Miss { video: VideoId, appeal: F64, tally: Tally }
 
+// `good` only counts the videos that were judged, and `missed` has those that weren't discovered.
 pub data Discovery { good: Size, missed: List<Miss> }
 
 // Videos from the final quarter aren't judged, since they may just not have had time.

@@ -1,5 +1,6 @@
-// The public record of a video site: what's online, and how it was shown and clicked. This is all
-// that a ranker is given, so nothing about appeal or tastes belongs here.
+// The public record of a video site: what's online, and how it was shown and clicked. A ranker is
+// given this along with its policy, the rules, the turns that it gave and random numbers, so
+// nothing about appeal or tastes belongs here.
 
 // Videos are numbered from 0, in the order of their upload.
 pub type VideoId = Size

@@ -1,20 +1,23 @@
-// The rankers. They're given a History, the turns that they gave and random numbers, and nothing
-// else. A video takes a turn when it's drawn for a reserved slot in one list.
+// The rankers. Each is given its policy, the rules, a history, the turns that it gave and random
+// numbers, none of which holds appeal or tastes. A video takes a turn when it's drawn for a
+// reserved slot in one list.
 import random { Rng }
 import ./belief { Belief }
 import ./history { History, Tally, VideoId }
 import ./lists
 
 pub type Policy =
-  | random  // any videos, in any order
+  | random  // any videos, in any order, which is for the launch
   | popularity  // the most clicks so far
   | thompson  // the best click rates, drawn afresh for each visit from what's plausible
   | reserved(slots: Size)  // the best click rates, and then this many newcomers
 
-// A video that's shown first from day 1 through `last_day`. It's numbered like a VideoId, but may
-// not be online yet, and the options can describe a world with more videos than a VideoId counts.
+// A video that's shown first from day 1 through `last_day`, once it's online and where there's
+// room. It's numbered like a VideoId, but the options can describe a world with more videos than a
+// VideoId counts.
 pub data Pin { video: Int, last_day: Size }
 
+// The settings that every policy is given. Only reserved slots go by those about newcomers.
 pub data Rules {
   list_size: Size,
   newcomer_days: Size,
@@ -117,6 +120,7 @@ pub spec fn Ranker.turns_in_next_list(self) -> Int {
 }
 
 // True if no video online is left out of the list for one with fewer clicks, or a lower click rate.
+// It says nothing of the policies whose scores are drawn for each list.
 spec fn has_best_scores(list: [VideoId], policy: Policy, history: History) -> Bool {
   match policy {
     :popularity => lists.has_best(list, history.videos.map(tally => F64(tally.clicks)))

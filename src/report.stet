@@ -1,4 +1,4 @@
-// Words a study for the terminal.
+// Words a study for the terminal. What it advises is decided in advice.stet.
 import unicode
 import ./advice { SlotAdvice, Verdict }
 import ./discovery { Miss }
@@ -233,7 +233,7 @@ fn budget_advice(advised: Verdict?) -> Text {
     + close_calls("Budgets", verdict, budget_in_sentence)
 }
 
-// The columns of the tables that advice follows, in order.
+// The columns of the tables on slots and on budgets, in order. Only the second has Filled.
 table Column       | heading: Str       | unit: Unit {
   trial            | "Trial"            | :count
   filled           | "Filled"           | :percent

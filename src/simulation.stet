@@ -16,10 +16,11 @@ pub type Run {
   pub readonly policy: Policy,
   pub readonly rules: Rules,
   pub readonly history: History,
+  // The history as it stood at the end of day 0, and of the day before the final quarter.
   pub readonly after_launch: History = History.new([]),
   pub readonly before_final_quarter: History = History.new([]),
-  pub readonly tastes: List<Taste>,
-  // For each day, the viewers' mean interest in the videos that they looked at.
+  pub readonly tastes: List<Taste>,  // as they are now, where the world has them as they began
+  // For each day from the launch on, the viewers' mean interest in the videos that they looked at.
   pub readonly satisfaction: List<F64> = [],
   // Each upload's trial, which is the impressions that it had when it stopped being a newcomer.
   pub readonly trials: List<Size> = [],

@@ -1,4 +1,4 @@
-// Summaries of lists of numbers. Each is none where the numbers don't define it.
+// Summaries of lists of numbers. A figure is none where the numbers don't define it.
 
 pub fn mean(values: [F64]) -> F64? {
   if values.is_empty() { none } else { values.sum() / F64(values.size) }

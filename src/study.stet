@@ -1,4 +1,4 @@
-// Runs each ranker in each world.
+// Runs each ranker in each world, and likewise each slot count and budget that's compared.
 import parallel
 import ./measures { Measures }
 import ./rankers { Policy, Rules }
@@ -14,7 +14,9 @@ pub data Plan {
   slots: Size,  // for the reserved-slots ranker
 }
 
-// That's the same in all of the plan's worlds.
+// Returns a video's day of upload, which is the same in all of the plan's worlds. The command line
+// and the report have to ask here, because package.stet keeps them from calling worlds.stet, which
+// knows every appeal.
 pub fn Plan.upload_day(self, video: Int) -> Int { @shape.upload_day(video) }
 
 fn Plan.with_budget(self, budget: Size?) -> Plan {

@@ -12,7 +12,7 @@ pub data Shape {
 // The first day of the last quarter of the days. By then, a ranker has had time to settle.
 pub fn Shape.final_quarter(self) -> Size { @days + 1 - @days.ceil_div(4) }
 
-// Videos are numbered from 0, in the order of their upload.
+// Returns the day when a video goes online. They're numbered from 0, in the order of their upload.
 pub fn Shape.upload_day(self, video: Int) -> Int {
   require video < @catalog or @uploads > 0
 

@@ -19,6 +19,14 @@ below() {
 "$PROGRAM" > again
 cmp report again
 
+# This is the advice that README.md shows.
+tail -n 3 report > advice
+cmp advice - <<'END'
+Of these slot counts, satisfaction was highest with 1 reserved slot.
+That gave the median upload a trial of 133 impressions.
+Slot counts that weren't clearly worse: 0, 2, 3.
+END
+
 # Both kinds of exploration beat popularity, and keep luck from winning.
 for ranker in "Thompson sampling" "2 reserved slots"; do
   below "$(figure report SATISFACTION Popularity 3)" "$(figure report SATISFACTION "$ranker" 3)"
